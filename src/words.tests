@@ -1,0 +1,28 @@
+import random
+import ./sayings
+
+expect bare("“Bread,”") == "bread" and bare("don't") == "don't" and bare("—") == "—"
+expect are_same("Été.", "été") and not are_same("goat", "boat")
+expect ends_sentence("end.\"") and not ends_sentence("pause,") and not ends_sentence("3.5")
+expect dressed_like("(Bread),", "éclair") == "(Éclair),"
+expect dressed_like("bread.", "beard") == "beard."
+
+expect lookalikes("friend", []) == ["fiend"]
+
+expect lookalikes("mère", ["père", "mère", "mères", "mre", "erèm", "mer"])
+  == ["père", "mères", "mre"]
+
+test "a word is never its own lookalike" (word: Text, nearby: List<Text>) {
+  expect not lookalikes(word, nearby + [word]).has(word)
+}
+
+test "every usual lookalike is a bare word with a partner" {
+  expect lookalike_groups.all(group => group.size >= 2 and group.all(word => bare(word) == word))
+}
+
+test "a good part of every generated work can be misread" (seed: Int) {
+  var rng = random.new(seed)
+  for work in sayings.generate(edit rng) {
+    expect work.words.count(word => not lookalikes(bare(word), []).is_empty()) * 2 > work.words.size
+  }
+}
