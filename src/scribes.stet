@@ -1,0 +1,108 @@
+// What a scribe does at his desk. He's given the readings of the books in front of him and nothing
+// else: not the original, and not the record of who wrote which word. Keep it so, by importing
+// neither the passages nor the families here.
+import random { Rng }
+import ./words
+
+// What a book has at one place in a work. A hole can be seen, but a skipped word leaves no mark.
+pub type Reading = word(Text) | hole | skipped
+
+// How a scribe departs from the page in front of him.
+pub type Change = swap(Text) | guess(Text) | skip
+
+// The chances are for each opportunity: a word that repeats, or a word that has a lookalike.
+pub table Hand | label: Str | skip_chance: F64 | swap_chance: F64 {
+  steady       | "steady"   | 0.008            | 0.02
+  hasty        | "hasty"    | 0.05             | 0.03
+  dim_eyed     | "dim-eyed" | 0.015            | 0.08
+}
+
+// The farthest that an eye jumps between repeated words, and that it strays for a similar one.
+const longest_skip = 8
+const glance = 40
+
+// A word or a hole that shows on the page, with its place in the work. A hole has no bare word.
+data Mark { place: Int, bare_word: Text? }
+
+fn marks_on(page: [Reading]) -> List<Mark> {
+  var marks = List<Mark>()
+  for place, reading in page {
+    match reading {
+      :word(word) => marks.push(Mark { place, bare_word: words.bare(word) })
+      :hole => marks.push(Mark { place, bare_word: none })
+      :skipped => {}
+    }
+  }
+
+  marks
+}
+
+fn near(marks: [Mark], at: Int) -> [Mark] {
+  marks[max(at - glance, 0)..min(at + glance, marks.size)]
+}
+
+// Copies a page, and returns the change that he makes at each place, if any.
+pub fn Hand.copy_out(self, page: [Reading], edit rng: Rng) -> List<Change?> {
+  claim result.size == page.size
+
+  marks = marks_on(page)
+  var changes = List<Change?>.filled(page.size, none), at = 0
+  while at < marks.size {
+    place = marks[at].place
+    if page[place] is :word(word) {
+      if rng.chance(@swap_chance) { changes[place] = misread(word, near(marks, at), edit rng) }
+
+      // He looks back for the word that he just wrote, and finds its twin further on.
+      if next_repeat(marks, at) is some(twin) and rng.chance(@skip_chance) {
+        for missed in marks[at + 1..twin + 1] { changes[missed.place] = :skip }
+        at = twin
+      }
+    } else if is_lone_hole(marks, at) {
+      changes[place] = guess_at(page, marks, at, edit rng).map(word => Change.guess(word))
+    }
+
+    at += 1
+  }
+
+  changes
+}
+
+fn next_repeat(marks: [Mark], at: Int) -> Int? {
+  ahead = marks[at + 1..].first_items(longest_skip)
+  at + 1 + try ahead.find_where(mark => mark.bare_word == marks[at].bare_word)
+}
+
+fn misread(word: Str, nearby: [Mark], edit rng: Rng) -> Change? {
+  candidates = words.lookalikes(words.bare(word), nearby.filter_map(mark => mark.bare_word))
+  :swap(words.dressed_like(word, try rng.choice(candidates)))
+}
+
+// A copyist guesses at one missing word, but leaves a space for a longer hole.
+fn is_lone_hole(marks: [Mark], at: Int) -> Bool {
+  [at - 1, at + 1].all(side => marks.get(side) is not some(Mark { bare_word: none, .. }))
+}
+
+// Guesses the word in a hole, from the nearby words that have the same neighbors as it does.
+fn guess_at(page: [Reading], marks: [Mark], at: Int, edit rng: Rng) -> Text? {
+  var best = List<Text>(), best_fit = 1
+  for other in max(at - glance, 0)..min(at + glance, marks.size) {
+    word = marks[other].bare_word else continue
+    fit = [-1, 1].count(side => are_same_word(marks, at + side, other + side))
+    if fit > best_fit {
+      best = []
+      best_fit = fit
+    }
+
+    if fit == best_fit { best.push(word) }
+  }
+
+  guess = try rng.choice(best)
+  starts_sentence =
+    at == 0 or (page[marks[at - 1].place] is :word(previous) and words.ends_sentence(previous))
+  if starts_sentence { words.capitalized(guess) } else { guess }
+}
+
+fn are_same_word(marks: [Mark], a: Int, b: Int) -> Bool {
+  word = marks.get(a)?.bare_word
+  word is not none and word == marks.get(b)?.bare_word
+}

@@ -1,0 +1,94 @@
+// In these pages, _ is a hole and - is a skipped word.
+fn page_of(text: Str) -> List<Reading> {
+  text.words().map(word => match word {
+    "_" => Reading.hole
+    "-" => Reading.skipped
+    else => Reading.word(word)
+  })
+}
+
+// The page as it looks after the changes.
+fn changed(page: [Reading], changes: [Change?]) -> Text {
+  var shown = List<Text>()
+  for place, reading in page {
+    match (changes[place], reading) {
+      (some(:swap(word)), _) | (some(:guess(word)), _) | (none, :word(word)) => shown.push(word)
+      (none, :hole) => shown.push("_")
+      (some(:skip), _) | (none, :skipped) => {}
+    }
+  }
+
+  shown.join(" ")
+}
+
+// Every different copy that turns up in many tries.
+fn copies_of(text: Str) -> List<Text> {
+  var rng = random.new(1), copies = Set<Text>()
+  page = page_of(text)
+  for _ in 0..600 {
+    copies.add(changed(page, Hand.hasty.copy_out(page, edit rng)))
+  }
+
+  copies.keys().sorted()
+}
+
+test "the eye skips from a word to its twin, and nowhere else" {
+  expect copies_of("alpha The beta gamma the delta")
+    == ["alpha The beta gamma the delta", "alpha The delta"]
+  expect copies_of("the a b c d e f g h the") == ["the a b c d e f g h the"]
+}
+
+test "a word is swapped for a similar one, and keeps its capital and punctuation" {
+  expect copies_of("Friend, adieu!") == ["Fiend, adieu!", "Friend, adieu!"]
+  expect copies_of("père mère") == ["mère mère", "père mère", "père père"]
+}
+
+test "a copyist guesses a lone hole from the page, and leaves a longer one" {
+  expect copies_of("the abbot a b c d e f g h the _").all(text => text.ends_with("the abbot"))
+  expect copies_of("the abbot a b c d e f g h the _ _").all(text => text.ends_with("the _ _"))
+  expect copies_of("alpha _ beta") == ["alpha _ beta"]
+}
+
+table Token | text: Str {
+  the       | "the"
+  goat      | "goat"
+  boat      | "Boat."
+  hole      | "_"
+  skipped   | "-"
+}
+
+fn page_from(tokens: [Token]) -> List<Reading> {
+  page_of(tokens.map(token => token.text).join(" "))
+}
+
+test "a copyist can't tell where earlier scribes skipped" (
+  tokens: List<Token>,
+  hand: Hand,
+  seed: Int,
+) {
+  var rng = random.new(seed), same_rng = random.new(seed)
+  page = page_from(tokens)
+  closed_up = page.filter(reading => reading != :skipped)
+  expect changed(page, hand.copy_out(page, edit rng))
+    == changed(closed_up, hand.copy_out(closed_up, edit same_rng))
+}
+
+test "a swap changes a word, and a guess fills a hole from the page" (
+  tokens: List<Token>,
+  hand: Hand,
+  seed: Int,
+) {
+  var rng = random.new(seed)
+  page = page_from(tokens)
+  for place, change in hand.copy_out(page, edit rng) {
+    match change {
+      some(:swap(word)) => expect page[place] is :word(was) and not words.are_same(was, word)
+      some(:guess(word)) => {
+        expect page[place] == :hole
+        expect page.any(reading => reading is :word(seen) and words.are_same(seen, word))
+      }
+      some(:skip) => expect page[place] != :skipped
+      none => {}
+    }
+  }
+}
