@@ -17,6 +17,8 @@ pub table Hand | label: Str | skip_chance: F64 | swap_chance: F64 {
   dim_eyed     | "dim-eyed" | 0.015            | 0.08
 }
 
+pub data Scribe { name: Text, hand: Hand }
+
 // The farthest that an eye jumps between repeated words, and that it strays for a similar one.
 const longest_skip = 8
 const glance = 40

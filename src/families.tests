@@ -1,0 +1,32 @@
+const odo = Scribe { name: "Odo", hand: :hasty }
+const proverb = "The goat fears the frost, and the frost fears the king."
+
+fn family_of(text: Str) -> Family { Family(passages.parse(text)[0]) }
+
+test "the author's book has the original words" {
+  expect family_of("One two.").books[0].page() == [:word("One"), :word("two.")]
+}
+
+test "each word in a line of copies is the author's, or names the copy that changed it" (
+  seed: Int,
+) {
+  var rng = random.new(seed), family = family_of(proverb)
+  for parent in 0..30 { _ = family.copy_book(parent, odo, 800 + parent, edit rng) }
+  for place, cell in family.books[30].cells {
+    match cell {
+      :authentic(word) => expect word == proverb.words().get(place)
+      :changed(_, act, seen) => {
+        expect act == Act { job: :copying, scribe: "Odo", year: 799 + act.book, book: act.book }
+        expect family.books[act.book - 1].page()[place] == seen and seen != cell.reading()
+        expect family.books[act.book..].all(book => book.cells[place] == cell)
+      }
+      :hole(_) => expect false
+    }
+  }
+}
+
+test "mistakes pile up over a line of copies" {
+  var rng = random.new(1), family = family_of(proverb)
+  for parent in 0..30 { _ = family.copy_book(parent, odo, 800, edit rng) }
+  expect family.books[30].cells.count(cell => cell is :changed(_, _, _)) >= 5
+}
