@@ -2,10 +2,10 @@
 // a book says.
 import random { Rng }
 import ./passages { Passage }
+import ./perils { Peril }
 import ./scribes { Change, Reading, Scribe }
 
 pub type Job = copying | repair
-pub type Peril = damp | mice | fire
 
 // `book` is the number of the book in which it happened, which later copies go on naming.
 pub data Act { job: Job, scribe: Text, year: Int, book: Int }
@@ -28,6 +28,8 @@ pub type Origin = author | copied(parent: Int, scribe: Text, year: Int)
 pub data Book { cells: List<Cell>, origin: Origin }
 
 pub fn Book.page(self) -> List<Reading> { @cells.map(cell => cell.reading()) }
+
+pub fn Book.hole_count(self) -> Int { @cells.count(cell => cell.reading() == :hole) }
 
 // A book's number is its position in `books`. The original exists only in proofs, so no code that
 // has a Family can read it.
@@ -74,6 +76,31 @@ pub fn Family.copy_book(edit self, parent: Int, scribe: Scribe, year: Int, edit 
   cells = with_changes(@books[parent].cells, changes, act)
   @books.push(Book { cells, origin: :copied(parent, scribe.name, year) })
   act.book
+}
+
+// Makes holes in a book, and returns how many words it lost.
+pub fn Family.damage(edit self, mishap: Mishap, edit rng: Rng) -> Int {
+  require 0 <= mishap.book < @books.size
+  claim changes_only(@books, old @books, mishap.book)
+  claim every place, cell in @books[mishap.book].cells {
+    cell == old @books[mishap.book].cells[place] or cell == :hole(mishap)
+  }
+
+  book = @books[mishap.book]
+  struck = mishap.peril.strike(book.cells.size, edit rng)
+  cells = List.filled_by(book.cells.size, place => {
+    cell = book.cells[place]
+    if struck[place] and cell.reading() is :word(_) { Cell.hole(mishap) } else { cell }
+  })
+
+  words_lost = cells.count(cell => cell.reading() == :hole) - book.hole_count()
+  @books[mishap.book].cells = cells
+  words_lost
+}
+
+spec fn changes_only(after: [Book], before: [Book], number: Int) -> Bool {
+  after.size == before.size
+    and every other in 0..after.size { other == number or after[other] == before[other] }
 }
 
 // Each place either has what it had before, history and all, or names this act and what it saw.

@@ -30,3 +30,14 @@ test "mistakes pile up over a line of copies" {
   for parent in 0..30 { _ = family.copy_book(parent, odo, 800, edit rng) }
   expect family.books[30].cells.count(cell => cell is :changed(_, _, _)) >= 5
 }
+
+test "a hole names the first mishap that made it, and a copy inherits it" {
+  var rng = random.new(1), family = family_of(proverb), words_lost = 0
+  first = Mishap { peril: :mice, year: 800, book: 0 }
+  for _ in 0..200 { words_lost += family.damage(first, edit rng) }
+  expect words_lost == 11
+  expect family.damage(Mishap { peril: :damp, year: 810, book: 0 }, edit rng) == 0
+
+  _ = family.copy_book(0, odo, 820, edit rng)
+  expect family.books[1].cells.all(cell => cell == :hole(first))
+}
