@@ -3,7 +3,7 @@
 import random { Rng }
 import ./passages { Passage }
 import ./perils { Peril }
-import ./scribes { Change, Reading, Scribe }
+import ./scribes { Change, Hand, Reading, Scribe }
 
 pub type Job = copying | repair
 
@@ -25,7 +25,8 @@ pub fn Cell.reading(self) -> Reading {
 
 pub type Origin = author | copied(parent: Int, scribe: Text, year: Int)
 
-pub data Book { cells: List<Cell>, origin: Origin }
+// `sources` are the books that have given it words in a comparison.
+pub data Book { cells: List<Cell>, origin: Origin, sources: List<Int> = [] }
 
 pub fn Book.page(self) -> List<Reading> { @cells.map(cell => cell.reading()) }
 
@@ -76,6 +77,37 @@ pub fn Family.copy_book(edit self, parent: Int, scribe: Scribe, year: Int, edit 
   cells = with_changes(@books[parent].cells, changes, act)
   @books.push(Book { cells, origin: :copied(parent, scribe.name, year) })
   act.book
+}
+
+// Corrects the first of these books against the others, and returns how many places changed. A word
+// that's taken from another book brings its history with it.
+pub fn Family.compare(edit self, compared: [Int], hand: Hand, edit rng: Rng) -> Int {
+  require compared.size > 0, compared.all(number => 0 <= number < @books.size)
+  claim changes_only(@books, old @books, compared[0])
+
+  // He writes nothing that isn't at that place in one of the books.
+  claim every place, cell in @books[compared[0]].cells {
+    any number in compared { cell == old @books[number].cells[place] }
+  }
+
+  // So if they all share a reading, right or wrong, it stays.
+  claim every place, cell in @books[compared[0]].cells {
+    spec was = old @books[compared[0]].cells[place].reading()
+    if every number in compared { old @books[number].cells[place].reading() == was } {
+      cell.reading() == was
+    }
+  }
+
+  followed = hand.collate(compared.map(number => @books[number].page()), edit rng)
+  cells = List.filled_by(followed.size, place => @books[compared[followed[place]]].cells[place])
+
+  edit book = @books[compared[0]]
+  book.cells = cells
+  for witness in 1..compared.size {
+    if followed.has(witness) { _ = book.sources.push_unique(compared[witness]) }
+  }
+
+  followed.count(witness => witness != 0)
 }
 
 // Makes holes in a book, and returns how many words it lost.

@@ -41,3 +41,32 @@ test "a hole names the first mishap that made it, and a copy inherits it" {
   _ = family.copy_book(0, odo, 820, edit rng)
   expect family.books[1].cells.all(cell => cell == :hole(first))
 }
+
+// Copies a book until a copy has "fiend" for "friend", and returns that copy's number.
+fn Family.copy_until_fiend(edit self, parent: Int, edit rng: Rng) -> Int {
+  loop {
+    number = @copy_book(parent, odo, 800, edit rng)
+    if @books[number].page() == [:word("fiend")] { return number }
+  }
+}
+
+test "books that share a mistake can't correct it, but an independent one can" (seed: Int) {
+  var rng = random.new(seed), family = family_of("friend")
+  first = family.copy_until_fiend(0, edit rng)
+  second = family.copy_until_fiend(first, edit rng)
+  third = family.copy_until_fiend(first, edit rng)
+  expect family.compare([second, first, third], :learned, edit rng) == 0
+  expect family.books[second].page() == [:word("fiend")]
+
+  expect family.compare([second, 0], :learned, edit rng) == 1
+  expect family.books[second].cells == [:authentic("friend")]
+  expect family.books[second].sources == [0]
+}
+
+test "a shared mistake outvotes the truth, and still names the scribe who made it" (seed: Int) {
+  var rng = random.new(seed), family = family_of("friend")
+  first = family.copy_until_fiend(0, edit rng)
+  second = family.copy_until_fiend(first, edit rng)
+  expect family.compare([0, first, second], :learned, edit rng) == 1
+  expect family.books[0].cells[0] is :changed(:swap("fiend"), act, _) and act.book == first
+}

@@ -10,11 +10,12 @@ pub type Reading = word(Text) | hole | skipped
 // How a scribe departs from the page in front of him.
 pub type Change = swap(Text) | guess(Text) | skip
 
-// The chances are for each opportunity: a word that repeats, or a word that has a lookalike.
-pub table Hand | label: Str | skip_chance: F64 | swap_chance: F64 {
-  steady       | "steady"   | 0.008            | 0.02
-  hasty        | "hasty"    | 0.05             | 0.03
-  dim_eyed     | "dim-eyed" | 0.015            | 0.08
+// The chances are for each opportunity: a word that repeats, a word that has a lookalike, or a word
+// on which two books differ. A learned scribe misses nothing, but improves what he copies.
+pub table Hand | skip_chance: F64 | swap_chance: F64 | notice_chance: F64 {
+  steady       | 0.008            | 0.02             | 0.6
+  hasty        | 0.05             | 0.03             | 0.4
+  learned      | 0.015            | 0.08             | 1.0
 }
 
 pub data Scribe { name: Text, hand: Hand }
@@ -107,4 +108,47 @@ fn guess_at(page: [Reading], marks: [Mark], at: Int, edit rng: Rng) -> Text? {
 fn are_same_word(marks: [Mark], a: Int, b: Int) -> Bool {
   word = marks.get(a)?.bare_word
   word is not none and word == marks.get(b)?.bare_word
+}
+
+// Corrects the first page against the others, and returns which page he follows at each place.
+// He can always see that words are missing, but may overlook that two words differ.
+pub fn Hand.collate(self, pages: [List<Reading>], edit rng: Rng) -> List<Int> {
+  require pages.size > 0
+  proved require every page in pages { page.size == pages[0].size }
+  claim result.size == pages[0].size
+  claim every place, followed in result {
+    0 <= followed < pages.size and (followed == 0 or pages[followed][place] is :word(_))
+  }
+
+  List.filled_by(pages[0].size, place => {
+    readings = pages.map(page => page[place])
+    followed = best_attested(readings) else return 0
+    if not readings[0].agrees_with(readings[followed])
+        and (readings[0] is not :word(_) or rng.chance(@notice_chance)) {
+      followed
+    } else {
+      0
+    }
+  })
+}
+
+pub fn Reading.agrees_with(self, other: Reading) -> Bool {
+  self is :word(word) and other is :word(other_word) and words.are_same(word, other_word)
+}
+
+// Finds the word that most books have. A tie goes to the earliest book after the first, since the
+// first is the one that's in doubt.
+fn best_attested(readings: [Reading]) -> Int? {
+  claim if result is some(best) { 0 <= best < readings.size and readings[best] is :word(_) }
+
+  var best: Int? = none, most_votes = 0
+  for witness in 1..readings.size {
+    votes = readings.count(reading => reading.agrees_with(readings[witness]))
+    if votes > most_votes {
+      best = witness
+      most_votes = votes
+    }
+  }
+
+  best
 }

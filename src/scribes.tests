@@ -92,3 +92,25 @@ test "a swap changes a word, and a guess fills a hole from the page" (
     }
   }
 }
+
+fn collated(hand: Hand, texts: [Str], seed: Int = 1) -> List<Int> {
+  var rng = random.new(seed)
+  hand.collate(texts.map(text => page_of(text)), edit rng)
+}
+
+test "any scribe fills holes and skips from another book, and never copies them in" (seed: Int) {
+  expect collated(each(Hand.all), ["_ - c d _ -", "a b _ - - _"], seed) == [1, 1, 0, 0, 0, 0]
+}
+
+test "the word that most books have wins, and a tie goes to the first witness" {
+  expect collated(:learned, ["goat", "boat"]) == [1]
+  expect collated(:learned, ["goat", "boat", "coat"]) == [1]
+  expect collated(:learned, ["goat", "boat", "Goat,"]) == [0]
+  expect collated(:learned, ["goat", "coat", "boat", "boat"]) == [2]
+  expect collated(:learned, ["goat", "_", "_", "boat"]) == [3]
+}
+
+test "a hasty scribe overlooks some differences" {
+  followed = collated(:hasty, ["goat ".repeat(50), "boat ".repeat(50)])
+  expect followed.has(0) and followed.has(1)
+}
