@@ -79,6 +79,23 @@ pub fn Family.copy_book(edit self, parent: Int, scribe: Scribe, year: Int, edit 
   act.book
 }
 
+// Fills a book's holes by guesswork, and returns how many were filled.
+pub fn Family.mend(edit self, number: Int, scribe: Str, year: Int, edit rng: Rng) -> Int {
+  require 0 <= number < @books.size
+  claim changes_only(@books, old @books, number)
+  claim differs_only_by(@books[number].cells, old @books[number].cells, Act {
+    job: :repair,
+    scribe,
+    year,
+    book: number,
+  })
+
+  act = Act { job: :repair, scribe, year, book: number }
+  changes = scribes.mend(@books[number].page(), edit rng)
+  @books[number].cells = with_changes(@books[number].cells, changes, act)
+  changes.count(change => change is not none)
+}
+
 // Corrects the first of these books against the others, and returns how many places changed. A word
 // that's taken from another book brings its history with it.
 pub fn Family.compare(edit self, compared: [Int], hand: Hand, edit rng: Rng) -> Int {

@@ -70,3 +70,13 @@ test "a shared mistake outvotes the truth, and still names the scribe who made i
   expect family.compare([0, first, second], :learned, edit rng) == 1
   expect family.books[0].cells[0] is :changed(:swap("fiend"), act, _) and act.book == first
 }
+
+test "a guessed word names its repair, even if the guess is right" {
+  var rng = random.new(1), family = family_of("amen ".repeat(100))
+  words_lost = family.damage(Mishap { peril: :damp, year: 800, book: 0 }, edit rng)
+  expect words_lost > 0 and family.mend(0, "Odo", 810, edit rng) == words_lost
+
+  act = Act { job: :repair, scribe: "Odo", year: 810, book: 0 }
+  expect family.books[0].cells.count(cell => cell == :changed(:guess("amen"), act, :hole))
+    == words_lost
+}

@@ -85,6 +85,24 @@ fn is_lone_hole(marks: [Mark], at: Int) -> Bool {
   [at - 1, at + 1].all(side => marks.get(side) is not some(Mark { bare_word: none, .. }))
 }
 
+// Guesses at every hole in a page. Each guess helps with the next, so a long hole fills with a
+// phrase from elsewhere on the page.
+pub fn mend(page: [Reading], edit rng: Rng) -> List<Change?> {
+  claim result.size == page.size
+  claim every place, change in result { change is none or page[place] == :hole }
+
+  var marks = marks_on(page), changes = List<Change?>.filled(page.size, none)
+  for at in 0..marks.size {
+    place = marks[at].place
+    if page[place] == :hole and guess_at(page, marks, at, edit rng) is some(word) {
+      marks[at].bare_word = words.bare(word)
+      changes[place] = :guess(word)
+    }
+  }
+
+  changes
+}
+
 // Guesses the word in a hole, from the nearby words that have the same neighbors as it does.
 fn guess_at(page: [Reading], marks: [Mark], at: Int, edit rng: Rng) -> Text? {
   var best = List<Text>(), best_fit = 1

@@ -114,3 +114,17 @@ test "a hasty scribe overlooks some differences" {
   followed = collated(:hasty, ["goat ".repeat(50), "boat ".repeat(50)])
   expect followed.has(0) and followed.has(1)
 }
+
+fn mended(text: Str, seed: Int) -> Text {
+  var rng = random.new(seed)
+  changed(page_of(text), mend(page_of(text), edit rng))
+}
+
+test "mending borrows the phrase that fits best, and leaves a hole that nothing fits" (seed: Int) {
+  expect mended("my old grey goat; my _ _ _", seed) == "my old grey goat; my old grey goat"
+  expect mended("the cat sat, the dog ran, the _ ran", seed)
+    == "the cat sat, the dog ran, the dog ran"
+  expect mended("go home. _ home.", seed) == "go home. Go home."
+  expect mended("alpha _ beta", seed) == "alpha _ beta"
+  expect mended("_ _", seed) == "_ _"
+}
