@@ -60,6 +60,8 @@ pub fn Family.new(passage: Passage) -> Family {
   }
 }
 
+pub fn Family.word_count(self) -> Size { @books[0].cells.size }
+
 // Adds a copy of the parent, and returns its number.
 pub fn Family.copy_book(edit self, parent: Int, scribe: Scribe, year: Int, edit rng: Rng) -> Int {
   require 0 <= parent < @books.size

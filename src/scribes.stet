@@ -11,11 +11,12 @@ pub type Reading = word(Text) | hole | skipped
 pub type Change = swap(Text) | guess(Text) | skip
 
 // The chances are for each opportunity: a word that repeats, a word that has a lookalike, or a word
-// on which two books differ. A learned scribe misses nothing, but improves what he copies.
-pub table Hand | skip_chance: F64 | swap_chance: F64 | notice_chance: F64 {
-  steady       | 0.008            | 0.02             | 0.6
-  hasty        | 0.05             | 0.03             | 0.4
-  learned      | 0.015            | 0.08             | 1.0
+// on which two books differ. A hasty scribe writes small, and a learned one misses nothing, but
+// improves what he copies.
+pub table Hand | skip_chance: F64 | swap_chance: F64 | notice_chance: F64 | words_per_leaf: Int {
+  steady       | 0.008            | 0.02             | 0.6                | 10
+  hasty        | 0.05             | 0.03             | 0.4                | 15
+  learned      | 0.015            | 0.08             | 1.0                | 10
 }
 
 pub data Scribe { name: Text, hand: Hand }

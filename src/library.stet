@@ -1,0 +1,156 @@
+// The state of a game: where each book is, who can work on it, and how much parchment is left.
+import random { Rng }
+import ./families { Book, Family }
+import ./passages { Passage }
+import ./scribes { Hand, Scribe }
+
+pub const first_year = 800
+
+// Each job wears the books that it uses. A book falls apart at 100.
+const handling_wear = 3
+
+pub data BookId { work: Int, number: Int }
+
+// A book is on a desk for the rest of the decade in which it's used or made.
+pub type Place = shelf | desk
+
+// A book as an object, apart from what it says.
+pub data Volume { wear: Size = 0, place: Place }
+
+pub data Desk { scribe: Scribe, is_busy: Bool = false }
+
+pub type Library {
+  pub readonly families: List<Family>,
+  pub readonly volumes: Map<BookId, Volume>,
+  pub readonly desks: List<Desk>,
+  pub readonly parchment: Size,
+  pub readonly year: Int = first_year,
+  rng: Rng,
+}
+
+const scribe_names: List<Text> = ["Odo", "Bede", "Alcuin"]
+
+pub fn Library.new(originals: [Passage], take rng: Rng) -> Library {
+  families = originals.map(passage => Family(passage))
+  volumes = Map.of(range_of(families.size), work => {
+    (BookId { work, number: 0 }, Volume { wear: rng.between(10, 45), place: :shelf })
+  })
+
+  desks = List.filled_by(Hand.all.size, seat => {
+    Desk { scribe: Scribe { name: scribe_names[seat], hand: Hand.all[seat] } }
+  })
+
+  // There's enough to copy about half of the works.
+  Library { families, volumes, desks, parchment: leaves_for_all(families).ceil_div(2), rng }
+}
+
+fn range_of(size: Size) -> List<Int> { List.filled_by(size, index => index) }
+
+pub fn leaves_to_copy(family: Family, hand: Hand) -> Size {
+  family.word_count().ceil_div(hand.words_per_leaf)
+}
+
+fn leaves_for_all(works: [Family]) -> Size { works.sum(family => leaves_to_copy(family, :steady)) }
+
+pub fn Library.book(self, id: BookId) -> read Book { @families[id.work].books[id.number] }
+
+pub type Task = copying(BookId) | comparing(BookId, witnesses: List<BookId>) | mending(BookId)
+
+pub fn Task.books(self) -> List<BookId> {
+  match self {
+    :copying(id) | :mending(id) => [id]
+    :comparing(id, witnesses) => [id] + witnesses
+  }
+}
+
+// If no seat is given, the task goes to the free scribe who suits it best.
+pub data Order { task: Task, seat: Int? = none }
+
+pub type Refusal =
+  | not_on_shelf(BookId, Place)
+  | same_book_twice
+  | different_works
+  | no_holes(BookId)
+  | all_busy
+  | busy(scribe: Text)
+  | short_of_parchment(scribe: Text, needed: Int)
+
+pub type Outcome =
+  | copied(parent: BookId, made: BookId, leaves: Int)
+  | corrected(BookId, places: Int)
+  | mended(BookId, guesses: Int)
+
+pub data Receipt { scribe: Text, outcome: Outcome }
+
+// Carries out an order, whose books and seat have to exist.
+pub fn Library.give(edit self, order: Order) -> Receipt {
+  claim if fails { identical(self, old self) }
+  claim if succeeds {
+    @parchment == old @parchment - if result.outcome is :copied(_, _, leaves) { leaves } else { 0 }
+  }
+
+  // Whatever a scribe reads is on the shelf.
+  claim if succeeds {
+    every id in order.task.books() { old @volumes[id].place == :shelf }
+  }
+
+  if @objection_to(order.task) is some(refusal) { fail refusal }
+  seat = order.seat else @best_free_seat(order.task) else fail Refusal.all_busy
+  scribe = copy @desks[seat].scribe
+  if @desks[seat].is_busy { fail Refusal.busy(scribe.name) }
+
+  outcome = match order.task {
+    :copying(parent) => {
+      leaves = leaves_to_copy(@families[parent.work], scribe.hand)
+      if leaves > @parchment { fail Refusal.short_of_parchment(scribe.name, leaves) }
+      @parchment -= leaves
+      number = @families[parent.work].copy_book(parent.number, scribe, @year, edit @rng)
+      made = BookId { work: parent.work, number }
+      @volumes[made] = Volume { place: :desk }
+      Outcome.copied(parent, made, leaves)
+    }
+    :comparing(id, _) => {
+      numbers = order.task.books().map(book => book.number)
+      Outcome.corrected(id, @families[id.work].compare(numbers, scribe.hand, edit @rng))
+    }
+    :mending(id) => {
+      Outcome.mended(id, @families[id.work].mend(id.number, scribe.name, @year, edit @rng))
+    }
+  }
+
+  @desks[seat].is_busy = true
+  for id in order.task.books() {
+    @volumes[id] = Volume { wear: @volumes[id].wear + handling_wear, place: :desk }
+  }
+
+  Receipt { scribe: scribe.name, outcome }
+}
+
+// Why these books can't be used for this task, whoever does it.
+fn Library.objection_to(self, task: Task) -> Refusal? {
+  books = task.books()
+  if books.first_where(id => @volumes[id].place != :shelf) is some(id) {
+    return :not_on_shelf(id, @volumes[id].place)
+  }
+
+  if Set.of(books).size < books.size { return :same_book_twice }
+  if books.any(id => id.work != books[0].work) { return :different_works }
+  if task is :mending(id) and @book(id).hole_count() == 0 { return :no_holes(id) }
+  none
+}
+
+fn Library.best_free_seat(self, task: Task) -> Int? {
+  // Work that needs no skill goes to the scribe who's least missed.
+  preferred: [Hand; 3] = match task {
+    :copying(_) => [:steady, :hasty, :learned]
+    :comparing(_, _) => [:learned, :steady, :hasty]
+    :mending(_) => [:hasty, :learned, :steady]
+  }
+
+  for hand in preferred {
+    seat = @desks.find_where(desk => not desk.is_busy and desk.scribe.hand == hand)
+    if seat is not none { return seat }
+  }
+
+  none
+}

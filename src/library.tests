@@ -1,0 +1,47 @@
+const a1 = BookId { work: 0, number: 0 }
+const a2 = BookId { work: 0, number: 1 }
+const b1 = BookId { work: 1, number: 0 }
+const c1 = BookId { work: 2, number: 0 }
+const d1 = BookId { work: 3, number: 0 }
+
+// Four works of 30 words, which take 3 leaves each, or 2 in a hasty hand.
+fn small_library(seed: Int = 1) -> Library {
+  Library(
+    passages.parse(("the goat fears the frost ".repeat(6) + "\n\n").repeat(4)),
+    random.new(seed),
+  )
+}
+
+fn Library.assign(edit self, take task: Task) -> Receipt { @give(Order { task }) }
+
+test "a copy takes parchment and a scribe, and the best copyist goes first" {
+  var library = small_library()
+  expect library.parchment == 6
+  expect library.assign(:copying(a1)) == Receipt { scribe: "Odo", outcome: :copied(a1, a2, 3) }
+  expect library.assign(:copying(b1)).scribe == "Bede" and library.parchment == 1
+  expect library.assign(:copying(c1)) fails :short_of_parchment("Alcuin", 3)
+}
+
+test "a scribe does one job in a decade" {
+  var library = small_library()
+  library.parchment = 100
+  expect library.give(Order { task: :copying(a1), seat: 2 }).scribe == "Alcuin"
+  expect library.give(Order { task: :copying(b1), seat: 2 }) fails :busy("Alcuin")
+  _ = library.assign(:copying(b1))
+  _ = library.assign(:copying(c1))
+  expect library.assign(:copying(d1)) fails :all_busy
+}
+
+test "a book is used once in a decade, and a new one isn't ready yet" {
+  var library = small_library()
+  _ = library.assign(:copying(a1))
+  expect library.assign(:copying(a1)) fails :not_on_shelf(a1, :desk)
+  expect library.assign(:copying(a2)) fails :not_on_shelf(a2, :desk)
+}
+
+test "pointless work is refused" {
+  var library = small_library()
+  expect library.assign(:comparing(a1, [a1])) fails :same_book_twice
+  expect library.assign(:comparing(a1, [b1])) fails :different_works
+  expect library.assign(:mending(a1)) fails :no_holes(a1)
+}
