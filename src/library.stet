@@ -1,23 +1,29 @@
 // The state of a game: where each book is, who can work on it, and how much parchment is left.
+part decades
+
 import random { Rng }
-import ./families { Book, Family }
+import ./families { Book, Family, Mishap }
 import ./passages { Passage }
+import ./perils { Peril }
 import ./scribes { Hand, Scribe }
 
 pub const first_year = 800
+pub const last_year = 1300
 
-// Each job wears the books that it uses. A book falls apart at 100.
+// A book falls apart when it's this worn, and each job wears the books that it uses.
+pub const fatal_wear = 100
 const handling_wear = 3
 
 pub data BookId { work: Int, number: Int }
 
 // A book is on a desk for the rest of the decade in which it's used or made.
-pub type Place = shelf | desk
+pub type Place = shelf | desk | lost(Fate, year: Int)
+pub type Fate = crumbled | burned
 
 // A book as an object, apart from what it says.
 pub data Volume { wear: Size = 0, place: Place }
 
-pub data Desk { scribe: Scribe, is_busy: Bool = false }
+pub data Desk { scribe: Scribe, retires: Int, is_busy: Bool = false }
 
 pub type Library {
   pub readonly families: List<Family>,
@@ -28,7 +34,11 @@ pub type Library {
   rng: Rng,
 }
 
-const scribe_names: List<Text> = ["Odo", "Bede", "Alcuin"]
+const scribe_names: List<Text> = [
+  "Odo", "Bede", "Alcuin", "Anselm", "Dunstan", "Eadfrith", "Gerbert", "Hugo", "Ivo", "Lupus",
+  "Notker", "Orderic", "Rabanus", "Sedulius", "Theodulf", "Ultan", "Walafrid", "Wulfstan",
+  "Aldred", "Cuthbert", "Fulbert", "Guibert", "Jocelin", "Lanfranc", "Maurus", "Osbern",
+]
 
 pub fn Library.new(originals: [Passage], take rng: Rng) -> Library {
   families = originals.map(passage => Family(passage))
@@ -37,12 +47,15 @@ pub fn Library.new(originals: [Passage], take rng: Rng) -> Library {
   })
 
   desks = List.filled_by(Hand.all.size, seat => {
-    Desk { scribe: Scribe { name: scribe_names[seat], hand: Hand.all[seat] } }
+    scribe = Scribe { name: scribe_names[seat], hand: Hand.all[seat] }
+    Desk { scribe, retires: retirement(first_year, edit rng) }
   })
 
   // There's enough to copy about half of the works.
   Library { families, volumes, desks, parchment: leaves_for_all(families).ceil_div(2), rng }
 }
+
+fn retirement(start: Int, edit rng: Rng) -> Int { start + 10 * rng.between(3, 6) }
 
 fn range_of(size: Size) -> List<Int> { List.filled_by(size, index => index) }
 
@@ -53,6 +66,16 @@ pub fn leaves_to_copy(family: Family, hand: Hand) -> Size {
 fn leaves_for_all(works: [Family]) -> Size { works.sum(family => leaves_to_copy(family, :steady)) }
 
 pub fn Library.book(self, id: BookId) -> read Book { @families[id.work].books[id.number] }
+
+// The books of a work that still exist, oldest first.
+pub fn Library.survivors(self, work: Int) -> List<BookId> {
+  ids = List.filled_by(@families[work].books.size, number => BookId { work, number })
+  ids.filter(id => @volumes[id].place is not :lost(_, _))
+}
+
+pub fn Library.is_over(self) -> Bool {
+  @year >= last_year or @volumes.all((_, volume) => volume.place is :lost(_, _))
+}
 
 pub type Task = copying(BookId) | comparing(BookId, witnesses: List<BookId>) | mending(BookId)
 

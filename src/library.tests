@@ -45,3 +45,39 @@ test "pointless work is refused" {
   expect library.assign(:comparing(a1, [b1])) fails :different_works
   expect library.assign(:mending(a1)) fails :no_holes(a1)
 }
+
+test "a new decade frees the scribes and the books" {
+  var library = small_library()
+  _ = library.assign(:copying(a1))
+  _ = library.pass_decade()
+  expect library.year == 810
+  expect library.desks.all(desk => not desk.is_busy)
+  expect library.assign(:comparing(a2, [a1])).scribe == "Alcuin"
+}
+
+test "a neglected library is lost within two centuries, and each loss is told once" (seed: Int) {
+  var library = small_library(seed), events = List<Event>()
+  while not library.is_over() { events.append(library.pass_decade()) }
+  expect library.year <= 1000
+  for work in 0..4 {
+    expect events.count(event => event == :work_lost(work)) == 1
+    expect events.count(event => event is :book_lost(id, _) and id.work == work) == 1
+  }
+
+  expect library.assign(:copying(a1)) fails :not_on_shelf(a1, :lost(_, _))
+}
+
+test "scribes are replaced, and no two at once share a name" (seed: Int) {
+  var library = small_library(seed)
+  for _ in 0..50 {
+    _ = library.pass_decade()
+    expect library.desks.all(desk => desk.retires > library.year)
+    expect Set.of(library.desks.map(desk => desk.scribe.name)).size == 3
+  }
+}
+
+test "five centuries bring enough parchment to copy everything only a few times" {
+  var library = small_library(each(1..6))
+  for _ in 0..50 { _ = library.pass_decade() }
+  expect 4 * 12 <= library.parchment <= 7 * 12
+}
