@@ -1,0 +1,69 @@
+// Understands a line that the player types.
+import printf
+import ./library { BookId, Library, Order, Task }
+import ./shelfmarks
+
+pub type Decades = Int where it >= 1
+
+pub type Command = order(Order) | next(Decades) | shelf | help | quit
+
+pub data Misunderstood { reply: Text }
+
+// These make a command read like English, and mean nothing.
+const fillers: List<Text> = ["with", "against", "and", "to"]
+
+// Any book or scribe in the result exists.
+pub fn parse(line: Str, library: Library) -> Command {
+  plain_line = line.lower_ascii().replace(",", " ")
+  words = plain_line.words().filter(word => not fillers.has(word))
+  size = words.size
+  if size > 2 and words[size - 2] == "by" {
+    task = parse_task(words[..size - 2], library)
+    return :order(Order { task, seat: find_seat(words[size - 1], library) })
+  }
+
+  match words {
+    ["next" | "n"] => :next(1)
+    ["next" | "n", count] => :next(parse_decades(count))
+    ["shelf"] => :shelf
+    ["help" | "?"] => :help
+    ["quit"] => :quit
+    else => :order(Order { task: parse_task(words, library) })
+  }
+}
+
+fn parse_task(words: [Str], library: Library) -> Task {
+  match words {
+    ["copy", book] => :copying(find_book(book, library))
+    ["copy", ..] => fail misunderstood("Name one book to copy, as in: copy A1")
+    ["compare", book, _, ..] => {
+      :comparing(find_book(book, library), words[2..].map(other => find_book(other, library)))
+    }
+    ["compare", ..] => {
+      fail misunderstood("Name a book to correct, and then its witnesses, as in: compare A2 A1")
+    }
+    ["mend", book] => :mending(find_book(book, library))
+    ["mend", ..] => fail misunderstood("Name one book to mend, as in: mend A1")
+    else => fail misunderstood("Nobody understands that. Type help for the commands.")
+  }
+}
+
+fn parse_decades(word: Str) -> Decades {
+  count = word.to_int() else fail misunderstood("Give a number of decades, as in: next 3")
+  Decades.of(count) else fail misunderstood("Time only goes forward, by a decade or more.")
+}
+
+fn find_book(word: Str, library: Library) -> BookId {
+  name = word.upper_ascii()
+  library.volumes.keys().first_where(id => shelfmarks.of_book(id) == name)
+    else fail misunderstood("There's no book {name}. Books have names such as A1.")
+}
+
+fn find_seat(word: Str, library: Library) -> Int {
+  library.desks.find_where(desk => desk.scribe.name.equals_no_case_ascii(word))
+    else fail misunderstood("No scribe here is called {word}.")
+}
+
+fn misunderstood(reply: Str) -> Misunderstood {
+  Misunderstood { reply: printf.replace_control_chars(reply) }
+}

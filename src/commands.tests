@@ -1,0 +1,30 @@
+import random
+import ./passages
+
+const a1 = BookId { work: 0, number: 0 }
+const b1 = BookId { work: 1, number: 0 }
+
+fn understood(line: Str) -> Command {
+  parse(line, Library(passages.parse("one\n\ntwo"), random.new(1)))
+}
+
+fn reply_to(line: Str) -> Text {
+  _ = understood(line) catch e { return e.reply }
+  "understood"
+}
+
+expect understood("  COPY a1 ") == :order(Order { task: :copying(a1) })
+expect understood("mend B1 by bede") == :order(Order { task: :mending(b1), seat: 1 })
+expect understood("compare A1 with B1, and A1") == :order(Order { task: :comparing(a1, [b1, a1]) })
+expect understood("n") == :next(1) and understood("next 12") == :next(12)
+
+expect reply_to("copy A2") == "There's no book A2. Books have names such as A1."
+expect reply_to("copy \u{1b}") == "There's no book \u{fffd}. Books have names such as A1."
+expect reply_to("copy A1 by Zed") == "No scribe here is called zed."
+expect reply_to("copy A1 B1") == "Name one book to copy, as in: copy A1"
+expect reply_to("compare A1").starts_with("Name a book to correct")
+expect reply_to("next 0") == "Time only goes forward, by a decade or more."
+expect reply_to("next 99999999999999999999") == "Give a number of decades, as in: next 3"
+expect reply_to("next by Odo") == "Nobody understands that. Type help for the commands."
+
+test "any line gets a command or a reply" (line: Text) { expect not reply_to(line).is_empty() }
