@@ -1,9 +1,11 @@
-// The command line.
+// The command line, and the loop that reads and prints lines.
 import cli
 import io
 import random { Rng }
+import ./library { Library }
 import ./passages { Passage }
 import ./sayings
+import ./session { Session }
 
 // Keep a library alive for five centuries by copying its decaying books.
 data Options {
@@ -18,6 +20,19 @@ fn load_passages(file: cli.File?, edit rng: Rng) -> List<Passage> {
   passages.parse(io.read_text(named.path()))
 }
 
+fn print_all(lines: [Text]) {
+  for line in lines { Console.print(line) }
+}
+
+// The end of the input is the same as quitting.
+fn play(edit sitting: Session) {
+  var input = io.stdin()
+  while not sitting.is_over() {
+    line = input.read_line() else return
+    print_all(sitting.reply_to(line.utf8_lossy()))
+  }
+}
+
 fn main() -> u8 {
   options = cli.read<Options>("copying-room") catch e { return cli.report(e) }
   seed = options.seed else Random.below(1_000_000)
@@ -30,6 +45,8 @@ fn main() -> u8 {
     return io.report(2, "copying-room: the file has no passages")
   }
 
-  for passage in originals { Console.print("{passage.title}: {passage.words.join(" ")}") }
+  var sitting = Session(Library(originals, rng))
+  print_all(sitting.opening(seed))
+  play(edit sitting) catch e { return io.report(2, "copying-room: {e}") }
   0
 }

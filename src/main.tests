@@ -10,9 +10,24 @@ fn with_tool(scene: fn()) {
   )
 }
 
-test "the player's passages are read" with scenarios {
+test "the player's passages make the library, and each line is answered" with scenarios {
   with_tool(() => {
-    expect run_command("texts") == CommandResult { stdout: "Rain: The rain falls on the just.\n" }
+    result = run_command("texts --seed 1", input: "copy a1\n\ncopy a1\nsing\nquit\nnext\n")
+    expect result.exit_code == 0 and result.stdout.contains("A  Rain  1 leaf  A1 ")
+    expect result.stdout.contains("""
+      Odo copies A1 onto 1 leaf. The new book is A2.
+      A1 is in use until the next decade.
+      Nobody understands that. Type help for the commands.
+      """)
+    expect not result.stdout.contains("The year 810")
+  })
+}
+
+test "a game without a seed names the seed that repeats it" with scenarios {
+  with_tool(() => {
+    first = run_command("", input: "copy a1\nnext 9\n")
+    seed = first.stdout.lines()[0].trim_prefix("THE COPYING ROOM (seed ").trim_suffix(")")
+    expect run_command("--seed {seed}", input: "copy a1\nnext 9\n") == first
   })
 }
 

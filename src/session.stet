@@ -1,0 +1,62 @@
+// A game as a conversation: each line from the player gets some lines in reply.
+import ./commands { Command }
+import ./library { Library }
+import ./narration
+
+const introduction = """
+  You keep the library of a small abbey. Damp, mice and fire are taking it, and no
+  book here will last two centuries. Keep its words alive until the year 1300.
+  """
+
+const help = """
+  Each scribe does one job in a decade. Add "by Odo" to choose who does it.
+    copy A1           Make a new book from parchment. It inherits A1's mistakes.
+    compare A2 A1 A3  Correct A2 from one or more other books. They fill its gaps.
+                      Where they differ, most books win, and a tie goes to A1.
+    mend A1           Fill the holes in A1 by guesswork.
+  Then:
+    next, next 3      Let one decade pass, or several.
+    shelf, help, quit
+  Steady scribes copy best. Hasty ones skip words, but use a third less parchment.
+  Learned ones swap words, but miss nothing when they compare. Use wears a book.
+  """
+
+pub type Session { pub readonly game: Library, has_quit: Bool = false }
+
+pub fn Session.new(take game: Library) -> Session { Session { game } }
+
+pub fn Session.opening(self, seed: Int) -> List<Text> {
+  ["THE COPYING ROOM (seed {seed})", "", "{introduction}", "", "{help}"] + narration.shelf(@game)
+}
+
+pub fn Session.is_over(self) -> Bool { @has_quit or @game.is_over() }
+
+pub fn Session.reply_to(edit self, line: Str) -> List<Text> {
+  if line.is_blank() { return [] }
+  command = commands.parse(line, @game) catch e { return [e.reply] }
+  @obey(command) catch reason { [narration.refusal(reason)] }
+}
+
+fn Session.obey(edit self, command: Command) -> List<Text> {
+  match command {
+    :order(order) => [narration.receipt(@game.give(order))]
+    :next(decades) => @pass(decades)
+    :shelf => narration.shelf(@game)
+    :help => [help]
+    :quit => {
+      @has_quit = true
+      []
+    }
+  }
+}
+
+fn Session.pass(edit self, decades: Int) -> List<Text> {
+  var lines = List<Text>()
+  for _ in 0..decades {
+    events = @game.pass_decade()
+    lines.append(narration.news(@game, events))
+    if @game.is_over() { return lines }
+  }
+
+  lines + narration.shelf(@game)
+}
