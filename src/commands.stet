@@ -5,7 +5,14 @@ import ./shelfmarks
 
 pub type Decades = Int where it >= 1
 
-pub type Command = order(Order) | next(Decades) | shelf | help | quit
+pub type Command =
+  | order(Order)
+  | next(Decades)
+  | read_book(BookId)
+  | read_work(Int)
+  | shelf
+  | help
+  | quit
 
 pub data Misunderstood { reply: Text }
 
@@ -25,6 +32,11 @@ pub fn parse(line: Str, library: Library) -> Command {
   match words {
     ["next" | "n"] => :next(1)
     ["next" | "n", count] => :next(parse_decades(count))
+    ["read", name] => match find_work(name, library) {
+      some(work) => :read_work(work)
+      none => :read_book(find_book(name, library))
+    }
+    ["read", ..] => fail misunderstood("Name one book or work to read, as in: read A1, or read A")
     ["shelf"] => :shelf
     ["help" | "?"] => :help
     ["quit"] => :quit
@@ -57,6 +69,14 @@ fn find_book(word: Str, library: Library) -> BookId {
   name = word.upper_ascii()
   library.volumes.keys().first_where(id => shelfmarks.of_book(id) == name)
     else fail misunderstood("There's no book {name}. Books have names such as A1.")
+}
+
+fn find_work(word: Str, library: Library) -> Int? {
+  for work in 0..library.families.size {
+    if shelfmarks.of_work(work).equals_no_case_ascii(word) { return work }
+  }
+
+  none
 }
 
 fn find_seat(word: Str, library: Library) -> Int {

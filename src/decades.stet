@@ -22,7 +22,7 @@ pub fn Library.pass_decade(edit self) -> List<Event> {
   is_fire = @year >= first_fire_year and @rng.chance(fire_chance)
   if is_fire { events.push(:fire_broke_out) }
   for id in @volumes.keys() {
-    if @volumes[id].place is :shelf | :desk { @age_at_home(id, is_fire, edit events) }
+    if @volumes[id].place.is_at_home() { @age_at_home(id, is_fire, edit events) }
   }
 
   @change_scribes(edit events)

@@ -20,6 +20,8 @@ pub data BookId { work: Int, number: Int }
 pub type Place = shelf | desk | lost(Fate, year: Int)
 pub type Fate = crumbled | burned
 
+pub fn Place.is_at_home(self) -> Bool { self is :shelf | :desk }
+
 // A book as an object, apart from what it says.
 pub data Volume { wear: Size = 0, place: Place }
 

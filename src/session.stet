@@ -2,6 +2,7 @@
 import ./commands { Command }
 import ./library { Library }
 import ./narration
+import ./reading
 
 const introduction = """
   You keep the library of a small abbey. Damp, mice and fire are taking it, and no
@@ -16,6 +17,7 @@ const help = """
     mend A1           Fill the holes in A1 by guesswork.
   Then:
     next, next 3      Let one decade pass, or several.
+    read A1, read A   Read a book, or all of a work's books side by side.
     shelf, help, quit
   Steady scribes copy best. Hasty ones skip words, but use a third less parchment.
   Learned ones swap words, but miss nothing when they compare. Use wears a book.
@@ -41,6 +43,8 @@ fn Session.obey(edit self, command: Command) -> List<Text> {
   match command {
     :order(order) => [narration.receipt(@game.give(order))]
     :next(decades) => @pass(decades)
+    :read_book(id) => reading.book(@game, id)
+    :read_work(work) => reading.work(@game, work)
     :shelf => narration.shelf(@game)
     :help => [help]
     :quit => {
