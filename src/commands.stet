@@ -10,6 +10,7 @@ pub type Command =
   | next(Decades)
   | read_book(BookId)
   | read_work(Int)
+  | tree(Int)
   | shelf
   | help
   | quit
@@ -37,6 +38,8 @@ pub fn parse(line: Str, library: Library) -> Command {
       none => :read_book(find_book(name, library))
     }
     ["read", ..] => fail misunderstood("Name one book or work to read, as in: read A1, or read A")
+    ["tree", name] if find_work(name, library) is some(work) => :tree(work)
+    ["tree", ..] => fail misunderstood("Name one work by its letter, as in: tree A")
     ["shelf"] => :shelf
     ["help" | "?"] => :help
     ["quit"] => :quit

@@ -18,6 +18,7 @@ expect understood("mend B1 by bede") == :order(Order { task: :mending(b1), seat:
 expect understood("compare A1 with B1, and A1") == :order(Order { task: :comparing(a1, [b1, a1]) })
 expect understood("n") == :next(1) and understood("next 12") == :next(12)
 expect understood("read b") == :read_work(1) and understood("read b1") == :read_book(b1)
+expect understood("tree B") == :tree(1) and reply_to("tree C").starts_with("Name one work")
 
 expect reply_to("copy A2") == "There's no book A2. Books have names such as A1."
 expect reply_to("copy \u{1b}") == "There's no book \u{fffd}. Books have names such as A1."

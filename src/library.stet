@@ -69,10 +69,13 @@ fn leaves_for_all(works: [Family]) -> Size { works.sum(family => leaves_to_copy(
 
 pub fn Library.book(self, id: BookId) -> read Book { @families[id.work].books[id.number] }
 
-// The books of a work that still exist, oldest first.
+// Every book that a work has had, oldest first.
+pub fn Library.all_books(self, work: Int) -> List<BookId> {
+  List.filled_by(@families[work].books.size, number => BookId { work, number })
+}
+
 pub fn Library.survivors(self, work: Int) -> List<BookId> {
-  ids = List.filled_by(@families[work].books.size, number => BookId { work, number })
-  ids.filter(id => @volumes[id].place is not :lost(_, _))
+  @all_books(work).filter(id => @volumes[id].place is not :lost(_, _))
 }
 
 pub fn Library.is_over(self) -> Bool {

@@ -3,6 +3,7 @@ import ./commands { Command }
 import ./library { Library }
 import ./narration
 import ./reading
+import ./trees
 
 const introduction = """
   You keep the library of a small abbey. Damp, mice and fire are taking it, and no
@@ -18,6 +19,7 @@ const help = """
   Then:
     next, next 3      Let one decade pass, or several.
     read A1, read A   Read a book, or all of a work's books side by side.
+    tree A            See which book was copied from which.
     shelf, help, quit
   Steady scribes copy best. Hasty ones skip words, but use a third less parchment.
   Learned ones swap words, but miss nothing when they compare. Use wears a book.
@@ -45,6 +47,7 @@ fn Session.obey(edit self, command: Command) -> List<Text> {
     :next(decades) => @pass(decades)
     :read_book(id) => reading.book(@game, id)
     :read_work(work) => reading.work(@game, work)
+    :tree(work) => trees.draw(@game, work, _ => [])
     :shelf => narration.shelf(@game)
     :help => [help]
     :quit => {
