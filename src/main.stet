@@ -2,6 +2,7 @@
 import cli
 import io
 import random { Rng }
+import ./ending
 import ./library { Library }
 import ./passages { Passage }
 import ./sayings
@@ -48,5 +49,6 @@ fn main() -> u8 {
   var sitting = Session(Library(originals, rng))
   print_all(sitting.opening(seed))
   play(edit sitting) catch e { return io.report(2, "copying-room: {e}") }
+  print_all(ending.report(sitting.game, originals))
   0
 }

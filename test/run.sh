@@ -22,5 +22,5 @@ wait_for "There's no book"
 echo 'next' >&3
 wait_for 'The year 810'
 echo 'quit' >&3
-cat <&4 > /dev/null
+wait_for 'You lay down your keys'
 wait $!

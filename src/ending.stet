@@ -1,0 +1,186 @@
+// The final report, which is the only place where books are held up against the originals.
+import unicode
+import ./families { Act, Cell }
+import ./library { BookId, Library }
+import ./narration
+import ./passages { Passage }
+import ./reading
+import ./shelfmarks { of_book, of_work }
+import ./trees
+import ./words
+
+const column_width = 38
+
+// Capitals and punctuation don't count, and a lucky guess is as good as the author's own word.
+fn is_true(cell: Cell, original_word: Str) -> Bool {
+  cell.reading() is :word(word) and words.are_same(word, original_word)
+}
+
+fn true_words(cells: [Cell], original: [Text]) -> Int {
+  require cells.size == original.size
+
+  var count = 0
+  for place, cell in cells {
+    if is_true(cell, original[place]) { count += 1 }
+  }
+
+  count
+}
+
+// If several books are equally good, it's the oldest.
+pub fn best_survivor(game: Library, work: Int, original: [Text]) -> BookId? {
+  game.survivors(work).min_by(id => -true_words(game.book(id).cells, original))
+}
+
+pub fn words_saved(game: Library, work: Int, original: [Text]) -> Int {
+  best = best_survivor(game, work, original) else return 0
+  true_words(game.book(best).cells, original)
+}
+
+pub fn report(game: Library, originals: [Passage]) -> List<Text> {
+  var lines: List<Text> = ["", "=== The year {game.year}: what has come down to us ==="]
+  lines.push("A changed word is marked *so*, a hole ___, and a skipped passage [...].")
+  for work, original in originals { lines.append(work_report(game, work, original)) }
+  lines + summary(game, originals)
+}
+
+fn work_report(game: Library, work: Int, original: Passage) -> List<Text> {
+  var lines: List<Text> = ["", "--- {of_work(work)}  {original.title} ---"]
+  best = best_survivor(game, work, original.words)
+  if best is some(id) {
+    cells = game.book(id).cells
+    lines.append(side_by_side("THE ORIGINAL", "THE BEST SURVIVING BOOK, {of_book(id)}"))
+    for (start, end) in sentences(original.words) {
+      written = original.words[start..end]
+      lines.append(side_by_side(written.join(" "), marked(cells[start..end], written)))
+    }
+
+    traces = trace_changes(work, cells, original.words)
+    if not traces.is_empty() { lines.append([""] + traces) }
+  } else {
+    lines.append(side_by_side("THE ORIGINAL", "NO BOOK SURVIVES"))
+    lines.append(side_by_side(original.words.join(" "), ""))
+  }
+
+  lines + [""] + trees.draw(game, work, id => {
+    if game.volumes[id].place is :lost(_, _) { return [] }
+    count = true_words(game.book(id).cells, original.words)
+    ["{count} of {original.words.size} words are true{if id == best { ": the best" } else { "" }}"]
+  })
+}
+
+// Where each sentence starts and ends.
+fn sentences(text: [Text]) -> List<(Int, Int)> {
+  var found = List<(Int, Int)>(), start = 0
+  for place, word in text {
+    if words.ends_sentence(word) or place == text.size - 1 {
+      found.push((start, place + 1))
+      start = place + 1
+    }
+  }
+
+  found
+}
+
+fn marked(cells: [Cell], original: [Text]) -> Text {
+  var shown = List<Text>()
+  for place, cell in cells {
+    match cell.reading() {
+      :word(word) if not is_true(cell, original[place]) => shown.push("*{word}*")
+      :skipped => if place == 0 or cells[place - 1].reading() != :skipped { shown.push("[...]") }
+      else => shown.push(reading.shown(cell.reading()))
+    }
+  }
+
+  shown.join(" ")
+}
+
+fn side_by_side(left: Str, right: Str) -> List<Text> {
+  left_lines = narration.wrap(left, column_width)
+  right_lines = narration.wrap(right, column_width)
+  List.filled_by(max(left_lines.size, right_lines.size), row => {
+    padded = unicode.pad_end(left_lines.get(row) else "", column_width)
+    "{"{padded} │ {right_lines.get(row) else ""}".trim_end()}"
+  })
+}
+
+// Accounts for every place that doesn't have the author's word. Neighbors that have the same
+// cause share an entry.
+fn trace_changes(work: Int, cells: [Cell], original: [Text]) -> List<Text> {
+  causes = List.filled_by(cells.size, place => cause_of(work, cells[place], original[place]))
+  var lines = List<Text>(), start = 0
+  for place, cause in causes {
+    if place + 1 < causes.size and causes[place + 1] == cause { continue }
+    if cause is some(explanation) {
+      was = original[start..place + 1].join(" ")
+      now = cells[start..place + 1].filter_map(cell => written_word(cell)).join(" ")
+      change = if now.is_empty() { "\"{was}\"" } else { "\"{was}\" → \"{now}\"" }
+      lines.append(narration.hanging("* ", "{change}: {explanation}."))
+    }
+
+    start = place + 1
+  }
+
+  lines
+}
+
+fn written_word(cell: Cell) -> Text? {
+  if cell.reading() is :word(word) { word } else { none }
+}
+
+fn cause_of(work: Int, cell: Cell, original_word: Str) -> Text? {
+  match cell {
+    :authentic(_) => none
+    :hole(mishap) => {
+      "lost to {mishap.peril.name} in {of_book(BookId { work, number: mishap.book })}, {mishap.year}"
+    }
+    :changed(change, act, seen) => {
+      deed = match change {
+        :skip => "skipped"
+        :guess(_) => if is_true(cell, original_word) { "guessed rightly" } else { "guessed" }
+        :swap(_) if seen.agrees_with(:word(original_word)) => "misread"
+        :swap(_) => "misread from \"{reading.shown(seen)}\""
+      }
+
+      "{deed} by {act.scribe} {occasion_of(work, act)}"
+    }
+  }
+}
+
+fn occasion_of(work: Int, act: Act) -> Text {
+  job = match act.job {
+    :copying => "writing"
+    :repair => "mending"
+  }
+
+  "when {job} {of_book(BookId { work, number: act.book })}, {act.year}"
+}
+
+fn summary(game: Library, originals: [Passage]) -> List<Text> {
+  var saved = 0, works_left = 0
+  for work, original in originals {
+    saved += words_saved(game, work, original.words)
+    if not game.survivors(work).is_empty() { works_left += 1 }
+  }
+
+  total = originals.sum(original => original.words.size)
+  percent = saved * 100 / total
+  [
+    "",
+    "Works surviving: {works_left} of {originals.size}. True words: {saved} of {total} ({percent}%).",
+    if game.is_over() {
+      judgment(percent)
+    } else {
+      "You lay down your keys before the work is done."
+    },
+  ]
+}
+
+table judgment(percent: Int) -> Str {
+  0       => "Not a word of them is remembered."
+  1..=29  => "Scholars will quarrel forever over your fragments."
+  30..=54 => "Much wisdom is handed down, and some of it is the authors'."
+  55..=74 => "The authors would know their books, and wince."
+  75..=89 => "Editors will bless your abbey in their footnotes."
+  else    => "Five centuries, and the authors still speak in their own voices."
+}
