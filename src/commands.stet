@@ -1,5 +1,6 @@
 // Understands a line that the player types.
 import printf
+import ./houses { House }
 import ./library { BookId, Library, Order, Task }
 import ./shelfmarks
 
@@ -59,6 +60,11 @@ fn parse_task(words: [Str], library: Library) -> Task {
     }
     ["mend", book] => :mending(find_book(book, library))
     ["mend", ..] => fail misunderstood("Name one book to mend, as in: mend A1")
+    ["lend", book, name] if House.from_name(name) is some(house) => {
+      :lending(find_book(book, library), house)
+    }
+    ["lend", ..] =>
+      fail misunderstood("Name a book, and Fulda, Iona or Toledo, as in: lend A1 Iona")
     else => fail misunderstood("Nobody understands that. Type help for the commands.")
   }
 }

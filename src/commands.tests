@@ -16,6 +16,7 @@ fn reply_to(line: Str) -> Text {
 expect understood("  COPY a1 ") == :order(Order { task: :copying(a1) })
 expect understood("mend B1 by bede") == :order(Order { task: :mending(b1), seat: 1 })
 expect understood("compare A1 with B1, and A1") == :order(Order { task: :comparing(a1, [b1, a1]) })
+expect understood("lend A1 to Iona") == :order(Order { task: :lending(a1, :iona) })
 expect understood("n") == :next(1) and understood("next 12") == :next(12)
 expect understood("read b") == :read_work(1) and understood("read b1") == :read_book(b1)
 expect understood("tree B") == :tree(1) and reply_to("tree C").starts_with("Name one work")
@@ -25,6 +26,7 @@ expect reply_to("copy \u{1b}") == "There's no book \u{fffd}. Books have names su
 expect reply_to("copy A1 by Zed") == "No scribe here is called zed."
 expect reply_to("copy A1 B1") == "Name one book to copy, as in: copy A1"
 expect reply_to("compare A1").starts_with("Name a book to correct")
+expect reply_to("lend A1 Rome").starts_with("Name a book, and Fulda")
 expect reply_to("next 0") == "Time only goes forward, by a decade or more."
 expect reply_to("next 99999999999999999999") == "Give a number of decades, as in: next 3"
 expect reply_to("next by Odo") == "Nobody understands that. Type help for the commands."

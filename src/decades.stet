@@ -11,8 +11,11 @@ pub type Event =
   | fire_broke_out
   | damaged(BookId, Peril, words: Int)
   | book_lost(BookId, Fate)
+  | returned(BookId, House, Gift?)
   | work_lost(Int)
   | succeeded(retired: Text, successor: Scribe)
+
+pub type Gift = parchment(leaves: Int) | book(BookId)
 
 pub fn Library.pass_decade(edit self) -> List<Event> {
   claim @year == old @year + 10
@@ -22,7 +25,11 @@ pub fn Library.pass_decade(edit self) -> List<Event> {
   is_fire = @year >= first_fire_year and @rng.chance(fire_chance)
   if is_fire { events.push(:fire_broke_out) }
   for id in @volumes.keys() {
-    if @volumes[id].place.is_at_home() { @age_at_home(id, is_fire, edit events) }
+    match @volumes[id].place {
+      :shelf | :desk => @age_at_home(id, is_fire, edit events)
+      :lent(house, due) => @age_abroad(id, house, due, edit events)
+      :lost(_, _) => {}
+    }
   }
 
   @change_scribes(edit events)
@@ -39,6 +46,34 @@ fn Library.age_at_home(edit self, id: BookId, is_fire: Bool, edit events: List<E
   if @rng.chance(0.004 * F64(wear)) { @suffer(id, :damp, edit events) }
   if @rng.chance(0.002 * F64(wear)) { @suffer(id, :mice, edit events) }
   if @volumes[id].wear >= fatal_wear { @lose(id, :crumbled, edit events) }
+}
+
+fn Library.age_abroad(edit self, id: BookId, house: House, due: Int, edit events: List<Event>) {
+  @volumes[id].wear += house.wear
+  if @volumes[id].wear >= fatal_wear { return @lose(id, :crumbled, edit events) }
+  if @year < due { return }
+  if @rng.chance(house.risk) { return @lose(id, :vanished, edit events) }
+
+  @volumes[id].place = :shelf
+  events.push(:returned(id, house, @receive_thanks(id, house)))
+}
+
+fn Library.receive_thanks(edit self, id: BookId, house: House) -> Gift? {
+  match house.thanks {
+    :nothing => none
+    :parchment => {
+      leaves = leaves_to_copy(@families[id.work], :steady).ceil_div(3)
+      @parchment += leaves
+      :parchment(leaves)
+    }
+    :new_copy => {
+      stranger = Scribe { name: "a monk of {house.title}", hand: :hasty }
+      number = @families[id.work].copy_book(id.number, stranger, @year, edit @rng)
+      made = BookId { ..id, number }
+      @volumes[made] = Volume { place: :shelf }
+      :book(made)
+    }
+  }
 }
 
 fn Library.suffer(edit self, id: BookId, peril: Peril, edit events: List<Event>) {

@@ -3,6 +3,7 @@ part decades
 
 import random { Rng }
 import ./families { Book, Family, Mishap }
+import ./houses { House }
 import ./passages { Passage }
 import ./perils { Peril }
 import ./scribes { Hand, Scribe }
@@ -17,8 +18,8 @@ const handling_wear = 3
 pub data BookId { work: Int, number: Int }
 
 // A book is on a desk for the rest of the decade in which it's used or made.
-pub type Place = shelf | desk | lost(Fate, year: Int)
-pub type Fate = crumbled | burned
+pub type Place = shelf | desk | lent(House, due: Int) | lost(Fate, year: Int)
+pub type Fate = crumbled | burned | vanished
 
 pub fn Place.is_at_home(self) -> Bool { self is :shelf | :desk }
 
@@ -78,15 +79,23 @@ pub fn Library.survivors(self, work: Int) -> List<BookId> {
   @all_books(work).filter(id => @volumes[id].place is not :lost(_, _))
 }
 
+pub fn Library.is_lending_to(self, house: House) -> Bool {
+  @volumes.any((_, volume) => volume.place is :lent(borrower, _) and borrower == house)
+}
+
 pub fn Library.is_over(self) -> Bool {
   @year >= last_year or @volumes.all((_, volume) => volume.place is :lost(_, _))
 }
 
-pub type Task = copying(BookId) | comparing(BookId, witnesses: List<BookId>) | mending(BookId)
+pub type Task =
+  | copying(BookId)
+  | comparing(BookId, witnesses: List<BookId>)
+  | mending(BookId)
+  | lending(BookId, House)
 
 pub fn Task.books(self) -> List<BookId> {
   match self {
-    :copying(id) | :mending(id) => [id]
+    :copying(id) | :mending(id) | :lending(id, _) => [id]
     :comparing(id, witnesses) => [id] + witnesses
   }
 }
@@ -99,6 +108,7 @@ pub type Refusal =
   | same_book_twice
   | different_works
   | no_holes(BookId)
+  | already_borrowing(House)
   | all_busy
   | busy(scribe: Text)
   | short_of_parchment(scribe: Text, needed: Int)
@@ -107,6 +117,7 @@ pub type Outcome =
   | copied(parent: BookId, made: BookId, leaves: Int)
   | corrected(BookId, places: Int)
   | mended(BookId, guesses: Int)
+  | lent(BookId, House, due: Int)
 
 pub data Receipt { scribe: Text, outcome: Outcome }
 
@@ -144,11 +155,13 @@ pub fn Library.give(edit self, order: Order) -> Receipt {
     :mending(id) => {
       Outcome.mended(id, @families[id.work].mend(id.number, scribe.name, @year, edit @rng))
     }
+    :lending(id, house) => Outcome.lent(id, house, @year + house.years)
   }
 
   @desks[seat].is_busy = true
+  place = if outcome is :lent(_, house, due) { Place.lent(house, due) } else { Place.desk }
   for id in order.task.books() {
-    @volumes[id] = Volume { wear: @volumes[id].wear + handling_wear, place: :desk }
+    @volumes[id] = Volume { wear: @volumes[id].wear + handling_wear, place }
   }
 
   Receipt { scribe: scribe.name, outcome }
@@ -164,6 +177,7 @@ fn Library.objection_to(self, task: Task) -> Refusal? {
   if Set.of(books).size < books.size { return :same_book_twice }
   if books.any(id => id.work != books[0].work) { return :different_works }
   if task is :mending(id) and @book(id).hole_count() == 0 { return :no_holes(id) }
+  if task is :lending(_, house) and @is_lending_to(house) { return :already_borrowing(house) }
   none
 }
 
@@ -172,7 +186,7 @@ fn Library.best_free_seat(self, task: Task) -> Int? {
   preferred: [Hand; 3] = match task {
     :copying(_) => [:steady, :hasty, :learned]
     :comparing(_, _) => [:learned, :steady, :hasty]
-    :mending(_) => [:hasty, :learned, :steady]
+    :mending(_) | :lending(_, _) => [:hasty, :learned, :steady]
   }
 
   for hand in preferred {

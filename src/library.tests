@@ -81,3 +81,43 @@ test "five centuries bring enough parchment to copy everything only a few times"
   for _ in 0..50 { _ = library.pass_decade() }
   expect 4 * 12 <= library.parchment <= 7 * 12
 }
+
+test "a lent book isn't at hand, and a house borrows one at a time" {
+  var library = small_library()
+  expect library.assign(:lending(a1, :iona)).outcome == :lent(a1, :iona, 840)
+  _ = library.pass_decade()
+  expect library.assign(:copying(a1)) fails :not_on_shelf(a1, :lent(:iona, 840))
+  expect library.assign(:lending(b1, :iona)) fails :already_borrowing(:iona)
+  expect library.assign(:lending(b1, :fulda)).outcome == :lent(b1, :fulda, 830)
+}
+
+test "a lent book comes back unharmed, on time and with its gift, or never" (
+  house: House,
+  seed: Int,
+) {
+  var library = small_library(seed), events = List<Event>()
+  _ = library.assign(:lending(a1, house))
+  while library.year < 800 + house.years {
+    expect library.volumes[a1].place is :lent(_, _)
+    events = library.pass_decade()
+  }
+
+  gift: Gift? = match house {
+    :fulda => :parchment(1)
+    :iona => :book(a2)
+    :toledo => none
+  }
+
+  has_returned = library.volumes[a1].place == :shelf
+  expect has_returned == events.has(:returned(a1, house, gift))
+  expect has_returned != events.has(:book_lost(a1, :vanished))
+  expect library.volumes.has(a2) == (has_returned and house == :iona)
+  expect library.book(a1).hole_count() == 0 and not library.is_lending_to(house)
+}
+
+test "lending can't keep a book from falling apart" {
+  var library = small_library()
+  library.volumes[a1].wear = 96
+  _ = library.assign(:lending(a1, each(House.all)))
+  expect library.pass_decade().has(:book_lost(a1, :crumbled))
+}

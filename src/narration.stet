@@ -2,7 +2,7 @@
 // are wrong, since nobody in the library would know.
 import unicode
 import unicode/wrapping
-import ./library { BookId, Event, Library, Place, Receipt, Refusal }
+import ./library { BookId, Event, Gift, Library, Place, Receipt, Refusal }
 import ./perils { Peril }
 import ./shelfmarks { of_book, of_work }
 
@@ -40,7 +40,12 @@ fn condition(game: Library, id: BookId) -> Text {
   holes = game.book(id).hole_count()
   var text = "{of_book(id)} {wear_in_words(game.volumes[id].wear)}"
   if holes > 0 { text.add(", {holes.with_noun("hole", "holes")}") }
-  if game.volumes[id].place is :desk { text.add(" (in use)") }
+  match game.volumes[id].place {
+    :desk => text.add(" (in use)")
+    :lent(house, due) => text.add(" ({house.title}, {due})")
+    :shelf | :lost(_, _) => {}
+  }
+
   text
 }
 
@@ -61,6 +66,9 @@ pub fn receipt(done: Receipt) -> Text {
     :corrected(id, places) => {
       "{done.scribe} corrects {places.with_noun("word", "words")} in {of_book(id)}."
     }
+    :lent(id, house, due) => {
+      "{done.scribe} carries {of_book(id)} to {house.title}. It's due back in {due}."
+    }
     :mended(id, 0) => "{done.scribe} can't guess what's missing from {of_book(id)}."
     :mended(id, guesses) => {
       "{done.scribe} guesses {guesses.with_noun("missing word", "missing words")} in {of_book(id)}."
@@ -74,6 +82,7 @@ pub fn refusal(reason: Refusal) -> Text {
     :same_book_twice => "Name each book only once."
     :different_works => "Only books of the same work can be compared."
     :no_holes(id) => "{of_book(id)} has no holes to mend."
+    :already_borrowing(house) => "{house.title} already has one of our books."
     :all_busy => "Every scribe has his work for this decade. Type next."
     :busy(scribe) => "{scribe} already has his work for this decade."
     :short_of_parchment(scribe, needed) => {
@@ -86,6 +95,7 @@ pub fn whereabouts(place: Place) -> Text {
   match place {
     :shelf => "is on the shelf"
     :desk => "is in use until the next decade"
+    :lent(house, due) => "is at {house.title} until {due}"
     :lost(fate, year) => "{fate.name} in {year}"
   }
 }
@@ -108,6 +118,10 @@ pub fn news(game: Library, events: [Event]) -> List<Text> {
       :fire_broke_out | :damaged(_, _, _) => {}
       :book_lost(id, :burned) => sentences.push("{of_book(id)} burns.")
       :book_lost(id, :crumbled) => sentences.push("{of_book(id)} falls to pieces.")
+      :book_lost(id, :vanished) => sentences.push("{of_book(id)} vanishes on the way home.")
+      :returned(id, house, gift) => {
+        sentences.push("{of_book(id)} is back from {house.title}{with_gift(gift)}.")
+      }
       :work_lost(work) => sentences.push("\"{game.families[work].title}\" is LOST FOREVER.")
       :succeeded(retired, successor) => {
         sentences.push("{successor.name} ({successor.hand.name}) takes over {retired}'s desk.")
@@ -117,6 +131,14 @@ pub fn news(game: Library, events: [Event]) -> List<Text> {
 
   if sentences.is_empty() { return [] }
   hanging(unicode.pad_end("{game.year}", 6), sentences.join(" "))
+}
+
+fn with_gift(gift: Gift?) -> Text {
+  match gift {
+    none => ""
+    some(:parchment(count)) => " with {leaves(count)} of parchment"
+    some(:book(id)) => " with a new copy, {of_book(id)}"
+  }
 }
 
 table peril_strikes(peril: Peril) -> Str {

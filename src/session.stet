@@ -16,6 +16,10 @@ const help = """
     compare A2 A1 A3  Correct A2 from one or more other books. They fill its gaps.
                       Where they differ, most books win, and a tie goes to A1.
     mend A1           Fill the holes in A1 by guesswork.
+    lend A1 Fulda     Send a book away from damp, mice and fire, by unsafe roads.
+                      Fulda has it for 20 years, and pays in parchment. Iona has it
+                      for 40, and sends a hasty copy, but the sea is cruel. Toledo
+                      has it for 100, in dry air where it ages slowly.
   Then:
     next, next 3      Let one decade pass, or several.
     read A1, read A   Read a book, or all of a work's books side by side.

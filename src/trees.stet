@@ -43,7 +43,11 @@ fn life_of(game: Library, id: BookId) -> Text {
   }
 
   place = game.volumes[id].place
-  "{birth}; {if place.is_at_home() { "SURVIVES" } else { narration.whereabouts(place) }}"
+  match place {
+    :shelf | :desk => "{birth}; SURVIVES"
+    :lent(house, _) => "{birth}; SURVIVES at {house.title}"
+    :lost(_, _) => "{birth}; {narration.whereabouts(place)}"
+  }
 }
 
 fn corrections_of(game: Library, id: BookId) -> List<Text> {
