@@ -9,6 +9,7 @@ pub type Decades = Int where it >= 1
 pub type Command =
   | order(Order)
   | next(Decades)
+  | auto(Decades)
   | read_book(BookId)
   | read_work(Int)
   | tree(Int)
@@ -34,6 +35,8 @@ pub fn parse(line: Str, library: Library) -> Command {
   match words {
     ["next" | "n"] => :next(1)
     ["next" | "n", count] => :next(parse_decades(count))
+    ["auto"] => :auto(1)
+    ["auto", count] => :auto(parse_decades(count))
     ["read", name] => match find_work(name, library) {
       some(work) => :read_work(work)
       none => :read_book(find_book(name, library))

@@ -18,6 +18,7 @@ expect understood("mend B1 by bede") == :order(Order { task: :mending(b1), seat:
 expect understood("compare A1 with B1, and A1") == :order(Order { task: :comparing(a1, [b1, a1]) })
 expect understood("lend A1 to Iona") == :order(Order { task: :lending(a1, :iona) })
 expect understood("n") == :next(1) and understood("next 12") == :next(12)
+expect understood("auto") == :auto(1) and understood("auto 50") == :auto(50)
 expect understood("read b") == :read_work(1) and understood("read b1") == :read_book(b1)
 expect understood("tree B") == :tree(1) and reply_to("tree C").starts_with("Name one work")
 

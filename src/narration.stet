@@ -129,8 +129,12 @@ pub fn news(game: Library, events: [Event]) -> List<Text> {
     }
   }
 
+  chronicle(game.year, sentences)
+}
+
+pub fn chronicle(year: Int, sentences: [Text]) -> List<Text> {
   if sentences.is_empty() { return [] }
-  hanging(unicode.pad_end("{game.year}", 6), sentences.join(" "))
+  hanging(unicode.pad_end("{year}", 6), sentences.join(" "))
 }
 
 fn with_gift(gift: Gift?) -> Text {

@@ -3,6 +3,7 @@ import ./commands { Command }
 import ./library { Library }
 import ./narration
 import ./reading
+import ./steward
 import ./trees
 
 const introduction = """
@@ -22,6 +23,7 @@ const help = """
                       has it for 100, in dry air where it ages slowly.
   Then:
     next, next 3      Let one decade pass, or several.
+    auto, auto 3      The same, while the steward gives orders. He never compares.
     read A1, read A   Read a book, or all of a work's books side by side.
     tree A            See which book was copied from which.
     shelf, help, quit
@@ -48,7 +50,8 @@ pub fn Session.reply_to(edit self, line: Str) -> List<Text> {
 fn Session.obey(edit self, command: Command) -> List<Text> {
   match command {
     :order(order) => [narration.receipt(@game.give(order))]
-    :next(decades) => @pass(decades)
+    :next(decades) => @pass(decades, has_steward: false)
+    :auto(decades) => @pass(decades, has_steward: true)
     :read_book(id) => reading.book(@game, id)
     :read_work(work) => reading.work(@game, work)
     :tree(work) => trees.draw(@game, work, _ => [])
@@ -61,9 +64,14 @@ fn Session.obey(edit self, command: Command) -> List<Text> {
   }
 }
 
-fn Session.pass(edit self, decades: Int) -> List<Text> {
+fn Session.pass(edit self, decades: Int, has_steward: Bool) -> List<Text> {
   var lines = List<Text>()
   for _ in 0..decades {
+    if has_steward {
+      receipts = steward.give_orders(edit @game)
+      lines.append(narration.chronicle(@game.year, receipts.map(done => narration.receipt(done))))
+    }
+
     events = @game.pass_decade()
     lines.append(narration.news(@game, events))
     if @game.is_over() { return lines }
