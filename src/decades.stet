@@ -7,6 +7,10 @@ const wear_per_decade = 5
 const first_fire_year = 860
 const fire_chance = 0.07
 
+// In a fire, each book at home may burn, and one that doesn't may be charred.
+const burn_chance = 0.2
+const char_chance = 0.4
+
 pub type Event =
   | fire_broke_out
   | damaged(BookId, Peril, words: Int)
@@ -38,11 +42,13 @@ pub fn Library.pass_decade(edit self) -> List<Event> {
 }
 
 fn Library.age_at_home(edit self, id: BookId, is_fire: Bool, edit events: List<Event>) {
-  if is_fire and @rng.chance(0.3) { return @lose(id, :burned, edit events) }
+  if is_fire and @rng.chance(burn_chance) { return @lose(id, :burned, edit events) }
 
   wear = @volumes[id].wear + wear_per_decade
   @volumes[id] = Volume { wear, place: :shelf }
-  if is_fire and @rng.chance(0.4) { @suffer(id, :fire, edit events) }
+  if is_fire and @rng.chance(char_chance) { @suffer(id, :fire, edit events) }
+
+  // The more worn a book is, the easier it is for damp and mice to get in.
   if @rng.chance(0.004 * F64(wear)) { @suffer(id, :damp, edit events) }
   if @rng.chance(0.002 * F64(wear)) { @suffer(id, :mice, edit events) }
   if @volumes[id].wear >= fatal_wear { @lose(id, :crumbled, edit events) }
@@ -93,9 +99,11 @@ fn Library.change_scribes(edit self, edit events: List<Event>) {
     @desks[seat].is_busy = false
     if @desks[seat].retires > @year { continue }
 
-    unused = scribe_names.filter(name => not @desks.any(desk => desk.scribe.name == name))
-    name = @rng.choice(unused) else panic("there are more names than desks")
-    successor = Scribe { name, hand: Hand.all[@rng.below(Hand.all.size)] }
+    // The abbot won't fill the room with one kind of scribe.
+    hands = Hand.all.filter(hand => @desks.count(desk => desk.scribe.hand == hand) < 2)
+    hand = @rng.choice(hands) else panic("three desks can't hold two of every hand")
+    successor = Scribe { name: scribe_names[@scribes_hired % scribe_names.size], hand }
+    @scribes_hired += 1
     events.push(:succeeded(@desks[seat].scribe.name, successor))
     @desks[seat] = Desk { scribe: successor, retires: retirement(@year, edit @rng) }
   }

@@ -13,7 +13,7 @@ pub const last_year = 1300
 
 // A book falls apart when it's this worn, and each job wears the books that it uses.
 pub const fatal_wear = 100
-const handling_wear = 3
+const handling_wear = 2
 
 pub data BookId { work: Int, number: Int }
 
@@ -34,9 +34,11 @@ pub type Library {
   pub readonly desks: List<Desk>,
   pub readonly parchment: Size,
   pub readonly year: Int = first_year,
+  scribes_hired: Size,
   rng: Rng,
 }
 
+// They're used in turn, so a name comes back only after centuries.
 const scribe_names: List<Text> = [
   "Odo", "Bede", "Alcuin", "Anselm", "Dunstan", "Eadfrith", "Gerbert", "Hugo", "Ivo", "Lupus",
   "Notker", "Orderic", "Rabanus", "Sedulius", "Theodulf", "Ultan", "Walafrid", "Wulfstan",
@@ -55,7 +57,8 @@ pub fn Library.new(originals: [Passage], take rng: Rng) -> Library {
   })
 
   // There's enough to copy about half of the works.
-  Library { families, volumes, desks, parchment: leaves_for_all(families).ceil_div(2), rng }
+  parchment = leaves_for_all(families).ceil_div(2)
+  Library { families, volumes, desks, parchment, scribes_hired: desks.size, rng }
 }
 
 fn retirement(start: Int, edit rng: Rng) -> Int { start + 10 * rng.between(3, 6) }

@@ -67,12 +67,13 @@ test "a neglected library is lost within two centuries, and each loss is told on
   expect library.assign(:copying(a1)) fails :not_on_shelf(a1, :lost(_, _))
 }
 
-test "scribes are replaced, and no two at once share a name" (seed: Int) {
+test "scribes are replaced, by men with different names and a mix of hands" (seed: Int) {
   var library = small_library(seed)
   for _ in 0..50 {
     _ = library.pass_decade()
     expect library.desks.all(desk => desk.retires > library.year)
     expect Set.of(library.desks.map(desk => desk.scribe.name)).size == 3
+    expect Set.of(library.desks.map(desk => desk.scribe.hand)).size >= 2
   }
 }
 
@@ -117,7 +118,7 @@ test "a lent book comes back unharmed, on time and with its gift, or never" (
 
 test "lending can't keep a book from falling apart" {
   var library = small_library()
-  library.volumes[a1].wear = 96
+  library.volumes[a1].wear = 97
   _ = library.assign(:lending(a1, each(House.all)))
   expect library.pass_decade().has(:book_lost(a1, :crumbled))
 }

@@ -62,7 +62,7 @@ pub fn Hand.copy_out(self, page: [Reading], edit rng: Rng) -> List<Change?> {
         at = twin
       }
     } else if is_lone_hole(marks, at) {
-      changes[place] = guess_at(page, marks, at, edit rng).map(word => Change.guess(word))
+      changes[place] = guess_at(page, marks, at, 1, edit rng).map(word => Change.guess(word))
     }
 
     at += 1
@@ -87,7 +87,7 @@ fn is_lone_hole(marks: [Mark], at: Int) -> Bool {
 }
 
 // Guesses at every hole in a page. Each guess helps with the next, so a long hole fills with a
-// phrase from elsewhere on the page.
+// phrase from elsewhere on the page. Unlike a copyist, he'll use a word that doesn't fit.
 pub fn mend(page: [Reading], edit rng: Rng) -> List<Change?> {
   claim result.size == page.size
   claim every place, change in result { change is none or page[place] == :hole }
@@ -95,7 +95,7 @@ pub fn mend(page: [Reading], edit rng: Rng) -> List<Change?> {
   var marks = marks_on(page), changes = List<Change?>.filled(page.size, none)
   for at in 0..marks.size {
     place = marks[at].place
-    if page[place] == :hole and guess_at(page, marks, at, edit rng) is some(word) {
+    if page[place] == :hole and guess_at(page, marks, at, 0, edit rng) is some(word) {
       marks[at].bare_word = words.bare(word)
       changes[place] = :guess(word)
     }
@@ -104,9 +104,10 @@ pub fn mend(page: [Reading], edit rng: Rng) -> List<Change?> {
   changes
 }
 
-// Guesses the word in a hole, from the nearby words that have the same neighbors as it does.
-fn guess_at(page: [Reading], marks: [Mark], at: Int, edit rng: Rng) -> Text? {
-  var best = List<Text>(), best_fit = 1
+// Guesses the word in a hole, from the nearby words that fit it best. A word's fit is how many of
+// its two neighbors are the same as the hole's.
+fn guess_at(page: [Reading], marks: [Mark], at: Int, least_fit: Int, edit rng: Rng) -> Text? {
+  var best = List<Text>(), best_fit = least_fit
   for other in max(at - glance, 0)..min(at + glance, marks.size) {
     word = marks[other].bare_word else continue
     fit = [-1, 1].count(side => are_same_word(marks, at + side, other + side))

@@ -120,11 +120,11 @@ fn mended(text: Str, seed: Int) -> Text {
   changed(page_of(text), mend(page_of(text), edit rng))
 }
 
-test "mending borrows the phrase that fits best, and leaves a hole that nothing fits" (seed: Int) {
+test "mending borrows the phrase that fits best, or else any word on the page" (seed: Int) {
   expect mended("my old grey goat; my _ _ _", seed) == "my old grey goat; my old grey goat"
   expect mended("the cat sat, the dog ran, the _ ran", seed)
     == "the cat sat, the dog ran, the dog ran"
   expect mended("go home. _ home.", seed) == "go home. Go home."
-  expect mended("alpha _ beta", seed) == "alpha _ beta"
+  expect mended("alpha _", seed) == "alpha alpha"
   expect mended("_ _", seed) == "_ _"
 }
