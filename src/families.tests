@@ -80,3 +80,39 @@ test "a guessed word names its repair, even if the guess is right" {
   expect family.books[0].cells.count(cell => cell == :changed(:guess("amen"), act, :hole))
     == words_lost
 }
+
+// The same pages, but from another original, and with none of their words marked as the author's.
+fn disguised(family: Family) -> Family {
+  act = Act { job: :copying, scribe: "Nobody", year: 0, book: 0 }
+  var other = family_of("amen ".repeat(family.word_count()))
+  other.books = family.books.map(book => {
+    cells = book.cells.map(cell => {
+      if cell.reading() is :word(word) { Cell.changed(:swap(word), act, :hole) } else { cell }
+    })
+
+    Book { ..book, cells }
+  })
+
+  other
+}
+
+// Does a random job or mishap, and returns what the books then say.
+fn Family.pages_after_step(edit self, edit rng: Rng) -> List<List<Reading>> {
+  numbers = List.filled_by(3, _ => rng.below(@books.size))
+  _ = match rng.below(4) {
+    0 => @copy_book(numbers[0], odo, 800, edit rng)
+    1 => @compare(numbers, :steady, edit rng)
+    2 => @mend(numbers[0], "Odo", 800, edit rng)
+    else => @damage(Mishap { peril: :damp, year: 800, book: numbers[0] }, edit rng)
+  }
+
+  @books.map(book => book.page())
+}
+
+test "what a scribe writes doesn't depend on which words are the author's" (seed: Int) {
+  var rng = random.new(seed), same_rng = random.new(seed), family = family_of(proverb)
+  for _ in 0..30 {
+    var other = disguised(family)
+    expect family.pages_after_step(edit rng) == other.pages_after_step(edit same_rng)
+  }
+}

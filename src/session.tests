@@ -1,0 +1,99 @@
+// These tests play whole games of random commands, and check the rules from the player's side.
+import random { Rng }
+import ./ending
+import ./families { Job }
+import ./library { BookId }
+import ./passages { Passage }
+import ./sayings
+import ./shelfmarks { of_book, of_work }
+
+fn start(seed: Int) -> (Session, List<Passage>) {
+  var rng = random.new(seed)
+  originals = sayings.generate(edit rng)
+  (Session(Library(originals, rng)), originals)
+}
+
+// Mostly one of the work's last few books, which may be lost or away.
+fn some_book(game: Library, work: Int, edit rng: Rng) -> Text {
+  of_book(rng.choice(game.all_books(work).last_items(3)) else panic("a work has a book"))
+}
+
+fn some_command(game: Library, edit rng: Rng) -> Text {
+  work = rng.below(game.families.size)
+  book = some_book(game, work, edit rng)
+  match rng.below(10) {
+    0..=2 => "copy {book}"
+    3 => "copy {book} by {game.desks[rng.below(3)].scribe.name}"
+    4 => "compare {book} {some_book(game, work, edit rng)}"
+    5 => "compare {book} {some_book(game, work, edit rng)} {some_book(game, work, edit rng)}"
+    6 => "mend {book}"
+    7 => "lend {book} {["fulda", "iona", "toledo"][rng.below(3)]}"
+    else => "next"
+  }
+}
+
+test "every changed word names a job that the player was told of" (seed: u8) {
+  (opened, originals) = start(seed)
+  var sitting = opened, rng = random.new(seed), jobs = Set<Text>()
+  while not sitting.is_over() {
+    reply =
+      sitting.reply_to(some_command(sitting.game, edit rng)).join(" ").words().list().join(" ")
+    jobs.add("{sitting.game.year} {reply}")
+  }
+
+  for work, family in sitting.game.families {
+    for book in family.books {
+      for place, cell in book.cells {
+        if cell is :authentic(word) { expect word == originals[work].words[place] }
+        :changed(_, act, _) = cell else continue
+        name = of_book(BookId { work, number: act.book })
+        (opening, mention) = match act.job {
+          Job.repair => ("{act.year} {act.scribe} guesses", "in {name}.")
+          Job.copying if act.scribe == "a monk of Iona" => ("{act.year} ", "a new copy, {name}.")
+          Job.copying => ("{act.year} {act.scribe} copies", "The new book is {name}.")
+        }
+
+        expect jobs.any(job => job.starts_with(opening) and job.contains(mention))
+      }
+    }
+  }
+}
+
+test "looking at things doesn't change the game" (seed: u8) {
+  (opened, originals) = start(seed)
+  var quiet = copy opened, curious = copy opened, rng = random.new(seed)
+  while not quiet.is_over() {
+    work = rng.below(5)
+    book = some_book(quiet.game, work, edit rng)
+    looks: List<Text> = [
+      "shelf",
+      "read {of_work(work)}",
+      "read {book}",
+      "tree {of_work(work)}",
+      "copy Z9",
+    ]
+    _ = curious.reply_to(looks[rng.below(looks.size)])
+    command = some_command(quiet.game, edit rng)
+    expect curious.reply_to(command) == quiet.reply_to(command)
+  }
+
+  expect ending.report(curious.game, originals) == ending.report(quiet.game, originals)
+}
+
+test "a lost book stays lost, and a lent or lost book's words don't change" (seed: u8) {
+  var sitting = start(seed).0, rng = random.new(seed)
+  while not sitting.is_over() {
+    before = copy sitting.game
+    _ = sitting.reply_to(some_command(sitting.game, edit rng))
+    for id, volume in before.volumes {
+      if not volume.place.is_at_home() { expect sitting.game.book(id) == before.book(id) }
+      if volume.place is :lost(_, _) { expect sitting.game.volumes[id] == volume }
+    }
+  }
+}
+
+test "the game stops in 1300, however many decades are asked for" {
+  var sitting = start(1).0
+  _ = sitting.reply_to("auto 9223372036854775807")
+  expect sitting.is_over() and sitting.game.year == 1300
+}
