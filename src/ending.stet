@@ -16,8 +16,14 @@ fn is_true(cell: Cell, original_word: Str) -> Bool {
   cell.reading() is :word(word) and words.are_same(word, original_word)
 }
 
+spec fn true_count(cells: [Cell], original: [Text]) -> Int {
+  range_list(0, min(cells.size, original.size))
+    .count(place => is_true(cells[place], original[place]))
+}
+
 fn true_words(cells: [Cell], original: [Text]) -> Int {
   require cells.size == original.size
+  claim result == true_count(cells, original)
 
   var count = 0
   for place, cell in cells {
@@ -29,6 +35,17 @@ fn true_words(cells: [Cell], original: [Text]) -> Int {
 
 // If several books are equally good, it's the oldest.
 pub fn best_survivor(game: Library, work: Int, original: [Text]) -> BookId? {
+  claim if result is some(best) {
+    best.work == work and game.volumes[best].place is not :lost(_, _)
+  }
+
+  // No book that survives is passed over for a worse one, or for none.
+  claim every number, book in game.families[work].books {
+    game.volumes[BookId { work, number }].place is :lost(_, _)
+      or (result is some(best)
+        and true_count(book.cells, original) <= true_count(game.book(best).cells, original))
+  }
+
   game.survivors(work).min_by(id => -true_words(game.book(id).cells, original))
 }
 

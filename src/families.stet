@@ -39,6 +39,8 @@ pub type Family {
   pub readonly books: List<Book>,
   pub readonly original: ProofOnly<List<Text>>,
 }
+  claim @original.size > 0
+
   // A word that isn't put down to a scribe or a mishap is the author's own.
   claim every book in @books { is_traced(book.cells, @original) }
 

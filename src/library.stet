@@ -131,6 +131,11 @@ pub fn Library.give(edit self, order: Order) -> Receipt {
     @parchment == old @parchment - if result.outcome is :copied(_, _, leaves) { leaves } else { 0 }
   }
 
+  // No copy is free, and none is made on credit.
+  claim if succeeds and order.task is :copying(_) {
+    result.outcome is :copied(_, _, leaves) and 0 < leaves <= old @parchment
+  }
+
   // Whatever a scribe reads is on the shelf.
   claim if succeeds {
     every id in order.task.books() { old @volumes[id].place == :shelf }
