@@ -182,20 +182,23 @@ fn summary(game: Library, originals: [Passage]) -> List<Text> {
 
   total = originals.sum(original => original.words.size)
   percent = saved * 100 / total
+  last_word = if not game.is_over() {
+    "You lay down your keys before the work is done."
+  } else if saved == 0 {
+    "Not a word of them is remembered."
+  } else {
+    judgment(percent)
+  }
+
   [
     "",
     "Works surviving: {works_left} of {originals.size}. True words: {saved} of {total} ({percent}%).",
-    if game.is_over() {
-      judgment(percent)
-    } else {
-      "You lay down your keys before the work is done."
-    },
+    last_word,
   ]
 }
 
 table judgment(percent: Int) -> Str {
-  0       => "Not a word of them is remembered."
-  1..=29  => "Scholars will quarrel forever over your fragments."
+  0..=29  => "Scholars will quarrel forever over your fragments."
   30..=54 => "Much wisdom is handed down, and some of it is the authors'."
   55..=74 => "The authors would know their books, and wince."
   75..=89 => "Editors will bless your abbey in their footnotes."

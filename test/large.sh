@@ -1,0 +1,16 @@
+#!/bin/sh
+# Plays to the end with one very long passage, and with very many short ones.
+set -e
+
+line='The goat fears the frost, and the frost fears the king.'
+awk -v line="$line" 'BEGIN { for (i = 0; i < 10000; i++) print line }' > long
+awk -v line="$line" 'BEGIN { for (i = 0; i < 5000; i++) print line "\n" }' > many
+printf 'next 5\ncopy A1\nnext\ncompare A2 A1\nread A\nauto 50\n' > orders
+
+"$PROGRAM" long --seed 1 < orders > out
+grep -q 'True words: [0-9]* of 110000 ' out
+"$PROGRAM" many --seed 1 < orders > out
+grep -q 'Works surviving: [0-9]* of 5000\.' out
+
+# Under 1% survives, but that's still something.
+grep -q 'quarrel forever over your fragments' out
