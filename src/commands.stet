@@ -19,13 +19,14 @@ pub type Command =
 
 pub data Misunderstood { reply: Text }
 
-// These make a command read like English, and mean nothing.
+// These make compare and lend read like English. Elsewhere they may be a work's letters.
 const fillers: List<Text> = ["with", "against", "and", "to"]
 
 // Any book or scribe in the result exists.
 pub fn parse(line: Str, library: Library) -> Command {
   plain_line = line.lower_ascii().replace(",", " ")
-  words = plain_line.words().filter(word => not fillers.has(word))
+  var words = plain_line.words().list()
+  if words is ["compare" | "lend", ..] { words.retain(word => not fillers.has(word)) }
   size = words.size
   if size > 2 and words[size - 2] == "by" {
     task = parse_task(words[..size - 2], library)

@@ -33,3 +33,8 @@ expect reply_to("next 99999999999999999999") == "Give a number of decades, as in
 expect reply_to("next by Odo") == "Nobody understands that. Type help for the commands."
 
 test "any line gets a command or a reply" (line: Text) { expect not reply_to(line).is_empty() }
+
+test "a work whose letters spell a word can be read" {
+  library = Library(passages.parse("amen\n\n".repeat(535)), random.new(1))
+  expect parse("read TO", library) == :read_work(534)
+}
