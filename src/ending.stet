@@ -131,7 +131,7 @@ fn trace_changes(work: Int, cells: [Cell], original: [Text]) -> List<Text> {
     if cause is some(explanation) {
       was = original[start..place + 1].join(" ")
       now = cells[start..place + 1].filter_map(cell => written_word(cell)).join(" ")
-      change = if now.is_empty() { "\"{was}\"" } else { "\"{was}\" → \"{now}\"" }
+      change = if now.is_empty() or now == was { "\"{was}\"" } else { "\"{was}\" → \"{now}\"" }
       lines.append(narration.hanging("* ", "{change}: {explanation}."))
     }
 

@@ -23,7 +23,7 @@ expect sentences(["One.", "Two", "three?", "Four"]) == [(0, 1), (1, 3), (3, 4)]
 
 test "each change is traced to its act, and each hole to its mishap" {
   expect trace_changes(1, battered, proverb) == [
-    `* "The" → "The": guessed rightly by Ivo when mending B3, 950.`,
+    `* "The": guessed rightly by Ivo when mending B3, 950.`,
     `* "goat" → "moat": misread from "boat" by Odo when writing B2, 900.`,
     `* "fears" → "and": guessed by Ivo when mending B3, 950.`,
     `* "frost and": skipped by Odo when writing B2, 900.`,

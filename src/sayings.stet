@@ -49,7 +49,7 @@ pub fn generate(edit rng: Rng) -> List<Passage> {
   for index, subject in subjects {
     var words = List<Text>()
     for pattern in chosen_patterns[index * sayings_per_work..(index + 1) * sayings_per_work] {
-      words.append(fill_in(pattern, edit rng))
+      words.append(fill_in(pattern, subject, edit rng))
     }
 
     works.push(Passage { title: "Of {subject[..1].upper_ascii()}{subject[1..]}", words })
@@ -58,8 +58,10 @@ pub fn generate(edit rng: Rng) -> List<Passage> {
   works
 }
 
-fn fill_in(pattern: Str, edit rng: Rng) -> List<Text> {
+// The first quality that a saying names is the subject of its work.
+fn fill_in(pattern: Str, subject: Str, edit rng: Rng) -> List<Text> {
   var filled = Map<Text, Text>(), words = List<Text>()
+  filled["q1"] = subject
   for word in pattern.words() {
     if not word.starts_with("$") {
       words.push(word)

@@ -8,12 +8,12 @@ test "a seed gives five works with different titles" (seed: Int) {
 
 test "every pattern can be filled in" {
   var rng = random.new(1)
-  words = fill_in(patterns[each(0..patterns.size)], edit rng)
+  words = fill_in(patterns[each(0..patterns.size)], "love", edit rng)
   expect words.all(word => not word.contains("$"))
 }
 
 test "a blank repeats its word, and differs from the other blanks" (seed: Int) {
   var rng = random.new(seed)
-  words = fill_in("$b1 $b2 $b1,", edit rng)
-  expect words[2] == "{words[0]}," and words[1] != words[0]
+  words = fill_in("$b1 $b2 $b1, $q1", "love", edit rng)
+  expect words[2] == "{words[0]}," and words[1] != words[0] and words[3] == "love"
 }

@@ -9,6 +9,7 @@ import ./trees
 const introduction = """
   You keep the library of a small abbey. Damp, mice and fire are taking it, and no
   book here will last two centuries. Keep its words alive until the year 1300.
+  You might begin with: read A, then copy A1, then next.
   """
 
 const help = """
@@ -17,13 +18,13 @@ const help = """
     compare A2 A1 A3  Correct A2 from one or more other books. They fill its gaps.
                       Where they differ, most books win, and a tie goes to A1.
     mend A1           Fill the holes in A1 by guesswork.
-    lend A1 Fulda     Send a book away from damp, mice and fire, by unsafe roads.
-                      Fulda has it for 20 years, and pays in parchment. Iona has it
-                      for 40, and sends a hasty copy, but the sea is cruel. Toledo
-                      has it for 100, in dry air where it ages slowly.
+    lend A1 Fulda     Send it out of reach of damp, mice and fire, at some risk.
+                      Fulda keeps it 20 years, and pays in parchment.
+                      Iona keeps it 40, and sends a copy, over a cruel sea.
+                      Toledo keeps it 100, in dry air where it ages slowly.
   Then:
     next, next 3      Let one decade pass, or several.
-    auto, auto 3      The same, while the steward gives orders. He never compares.
+    auto, auto 3      The same, with orders from a steward who never compares.
     read A1, read A   Read a book, or all of a work's books side by side.
     tree A            See which book was copied from which.
     shelf, help, quit

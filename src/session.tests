@@ -97,3 +97,7 @@ test "the game stops in 1300, however many decades are asked for" {
   _ = sitting.reply_to("auto 9223372036854775807")
   expect sitting.is_over() and sitting.game.year == 1300
 }
+
+test "the opening fits a terminal of 80 columns" {
+  expect start(1).0.opening(1).join("\n").lines().all(line => line.size <= 80)
+}
