@@ -1,10 +1,9 @@
 // Gives orders when the player would rather not. He keeps the shelves full, but never compares
-// books, so a player who does can beat him.
+// or mends books, so a player who does can beat him.
 import ./library { BookId, Library, Order, Receipt, Task }
 
 // He copies a work once even its newest book is this worn.
 const worrying_wear = 35
-const holes_worth_mending = 6
 
 // Puts the free scribes to work for this decade.
 pub fn give_orders(edit game: Library) -> List<Receipt> {
@@ -20,7 +19,7 @@ pub fn give_orders(edit game: Library) -> List<Receipt> {
 
 // What he'd like done, most urgent first.
 fn wishes(game: Library) -> List<Task> {
-  var copies = List<(Int, Task)>(), chores = List<Task>()
+  var copies = List<(Int, Task)>(), loans = List<Task>()
   for work in 0..game.families.size {
     survivors = game.survivors(work)
     least_wear = survivors.map(id => game.volumes[id].wear).min() else continue
@@ -28,12 +27,11 @@ fn wishes(game: Library) -> List<Task> {
     fullest = at_hand.max_by(id => legible_words(game, id)) else continue
     if least_wear >= worrying_wear { copies.push((least_wear, :copying(fullest))) }
     for id in at_hand {
-      if id != fullest { chores.push(:lending(id, :fulda)) }
-      if game.book(id).hole_count() >= holes_worth_mending { chores.push(:mending(id)) }
+      if id != fullest { loans.push(:lending(id, :fulda)) }
     }
   }
 
-  copies.sorted_by(((wear, _)) => -wear).map(((_, task)) => task) + chores
+  copies.sorted_by(((wear, _)) => -wear).map(((_, task)) => task) + loans
 }
 
 fn legible_words(game: Library, id: BookId) -> Int {
