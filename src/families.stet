@@ -40,6 +40,7 @@ pub type Family {
   pub readonly original: ProofOnly<List<Text>>,
 }
   claim @original.size > 0
+  claim every method { @original == old @original }
 
   // A word that isn't put down to a scribe or a mishap is the author's own.
   claim every book in @books { is_traced(book.cells, @original) }
