@@ -19,3 +19,25 @@
 5. Nobody spends parchment that the library doesn't have, and a refused order costs nothing.
 6. The ending shows a book that really survived, and no survivor is closer to the original.
 7. The same seed, passages and orders give the same game, however often the player looks at things.
+
+## Other rules that a player would notice
+- An order is carried out at once, and can't be undone. A book serves one job in a decade, and a new
+  copy can't be used until the next.
+- At home, a book falls apart within 20 decades, and sooner for each use and mishap. Repairs restore
+  its words, but don't lengthen its life. There are no fires before 860.
+- An order that names no scribe goes to the free one who suits it best, even if only a hasty one
+  could afford the copy. Scribes serve for 30 to 60 years.
+- A copy takes a leaf for every 10 words, or 15 in a hasty hand. A decade brings about a tenth of
+  what copying every work would take, so long passages play like short ones. There are always
+  three desks, so with very many passages most are lost.
+- A copyist guesses at a single missing word if one on the page fits, and leaves longer holes.
+- A scribe swaps a word for a common English lookalike, or for a nearby word that's one letter away,
+  so other languages get fewer swaps. Words are separated by spaces.
+- A mistake that spreads by comparison is still put down to the act that first made it. The tree
+  shows which books were corrected from which.
+- Capitals and punctuation don't count toward a true word, and a lucky guess does. Of equally good
+  books the oldest is shown, and a book that's on loan at the end survives.
+- Each house borrows one book at a time, and pays only if the book gets home. A lent book can't be
+  read, and can still fall apart from age.
+- The game ends early if every book is lost. `quit` or the end of the input ends it too, and prints
+  the ending as things stand. Nothing is saved.
