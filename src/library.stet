@@ -97,9 +97,18 @@ pub type Task =
   | lending(BookId, House)
 
 pub fn Task.books(self) -> List<BookId> {
+  claim every id: BookId { result.has(id) == @names(id) }
+
   match self {
     :copying(id) | :mending(id) | :lending(id, _) => [id]
     :comparing(id, witnesses) => [id] + witnesses
+  }
+}
+
+pub spec fn Task.names(self, id: BookId) -> Bool {
+  match self {
+    :copying(book) | :mending(book) | :lending(book, _) => id == book
+    :comparing(book, witnesses) => id == book or witnesses.has(id)
   }
 }
 
@@ -139,6 +148,30 @@ pub fn Library.give(edit self, order: Order) -> Receipt {
   // Whatever a scribe reads is on the shelf.
   claim if succeeds {
     every id in order.task.books() { old @volumes[id].place == :shelf }
+  }
+
+  // And he works from just the books that the order names.
+  claim before Family.copy_book(family, number, _, _, _) {
+    order.task is :copying(id) and family == old @families[id.work] and number == id.number
+  }
+
+  claim before Family.mend(family, number, _, _, _) {
+    order.task is :mending(id) and family == old @families[id.work] and number == id.number
+  }
+
+  claim before Family.compare(family, numbers, _, _) {
+    order.task is :comparing(id, witnesses)
+      and family == old @families[id.work]
+      and numbers == [id.number] + witnesses.map(witness => witness.number)
+      and every witness in witnesses { witness.work == id.work }
+  }
+
+  // A reading that none of those books has, true or false, can't come from comparing them.
+  claim if succeeds and order.task is :comparing(id, witnesses) {
+    every place, cell in @book(id).cells {
+      cell == old @book(id).cells[place]
+        or any witness in witnesses { cell == old @book(witness).cells[place] }
+    }
   }
 
   if @objection_to(order.task) is some(refusal) { fail refusal }

@@ -1,5 +1,6 @@
 const a1 = BookId { work: 0, number: 0 }
 const a2 = BookId { work: 0, number: 1 }
+const a3 = BookId { work: 0, number: 2 }
 const b1 = BookId { work: 1, number: 0 }
 const c1 = BookId { work: 2, number: 0 }
 const d1 = BookId { work: 3, number: 0 }
@@ -121,4 +122,59 @@ test "lending can't keep a book from falling apart" {
   library.volumes[a1].wear = 97
   _ = library.assign(:lending(a1, each(House.all)))
   expect library.pass_decade().has(:book_lost(a1, :crumbled))
+}
+
+// A1 says "friend", while A2 and A3 share the mistake "fiend". All three are on the shelf.
+fn library_with_shared_mistake(seed: Int) -> Library {
+  var library = Library(passages.parse("friend"), random.new(seed))
+  odo = Scribe { name: "Odo", hand: :learned }
+  for parent in [0, 1] {
+    while library.families[0].books.size == parent + 1 {
+      var family = copy library.families[0]
+      number = family.copy_book(parent, odo, first_year, edit library.rng)
+      if family.books[number].page() == [:word("fiend")] { library.families[0] = family }
+    }
+
+    library.volumes[BookId { work: 0, number: parent + 1 }] = Volume { place: :shelf }
+  }
+
+  library
+}
+
+test "no scribe gets the true word from a book that the order doesn't name" (seed: u8) {
+  var library = library_with_shared_mistake(seed)
+  library.volumes[a1].place = each(Place.shelf, :lent(:toledo, 900), :lost(:burned, 800))
+  receipt = library.give(Order { task: :comparing(a3, [a2]), seat: each(0..3) })
+  expect receipt.outcome == :corrected(a3, 0)
+  expect library.book(a3).page() == [:word("fiend")]
+}
+
+test "a book that the order doesn't name has no vote" {
+  seat = each(0..3)
+
+  // If A3 voted, the mistake would always win. A scribe may overlook it, so he gets many tries.
+  expect range_of(30).any(seed => {
+    var library = library_with_shared_mistake(seed)
+    _ = library.give(Order { task: :comparing(a2, [a1]), seat })
+    library.book(a2).page() == [:word("friend")]
+  })
+}
+
+test "a witness has to be on the shelf too" {
+  var library = library_with_shared_mistake(1)
+  place = each(Place.desk, :lent(:toledo, 900), :lost(:burned, 800))
+  library.volumes[a1].place = place
+  expect library.assign(:comparing(a3, [a2, a1])) fails :not_on_shelf(a1, place)
+}
+
+test "a hole that the compared books share isn't filled from a lost book" {
+  var library = library_with_shared_mistake(1)
+  library.volumes[a1].place = :lost(:burned, 800)
+  for id in [a2, a3] {
+    var events = List<Event>()
+    while events.is_empty() { library.suffer(id, :damp, edit events) }
+  }
+
+  _ = library.give(Order { task: :comparing(a3, [a2]), seat: each(0..3) })
+  expect library.book(a3).page() == [:hole]
 }
