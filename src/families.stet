@@ -70,6 +70,7 @@ pub fn Family.copy_book(edit self, parent: Int, scribe: Scribe, year: Int, edit 
   require 0 <= parent < @books.size
   claim result == old @books.size and @books.size == result + 1
   claim @books[..result] == old @books
+  claim @books[result].origin == :copied(parent, scribe.name, year)
   claim differs_only_by(@books[result].cells, @books[parent].cells, Act {
     job: :copying,
     scribe: scribe.name,
@@ -152,13 +153,16 @@ pub fn Family.damage(edit self, mishap: Mishap, edit rng: Rng) -> Int {
   words_lost
 }
 
+// No other book changes, and this one keeps its place in the family tree.
 spec fn changes_only(after: [Book], before: [Book], number: Int) -> Bool {
-  after.size == before.size
-    and every other in 0..after.size { other == number or after[other] == before[other] }
+  after.size == before.size and every other in 0..after.size {
+    after[other].origin == before[other].origin
+      and (other == number or after[other] == before[other])
+  }
 }
 
 // Each place either has what it had before, history and all, or names this act and what it saw.
-spec fn differs_only_by(after: [Cell], before: [Cell], act: Act) -> Bool {
+pub spec fn differs_only_by(after: [Cell], before: [Cell], act: Act) -> Bool {
   after.size == before.size and every place in 0..after.size {
     after[place] == before[place]
       or (after[place] is :changed(_, by, seen) and by == act and seen == before[place].reading())

@@ -2,7 +2,7 @@
 part decades
 
 import random { Rng }
-import ./families { Book, Family, Mishap }
+import ./families { Act, Book, Family, Mishap }
 import ./houses { House }
 import ./passages { Passage }
 import ./perils { Peril }
@@ -36,6 +36,12 @@ pub type Library {
   pub readonly year: Int = first_year,
   scribes_hired: Size,
   rng: Rng,
+}
+  // Every book has a place, so none can be overlooked, and a new one never takes a lost one's name.
+  claim every id: BookId { @volumes.has(id) == has_book(@families, id) }
+
+spec fn has_book(works: [Family], id: BookId) -> Bool {
+  0 <= id.work < works.size and 0 <= id.number < works[id.work].books.size
 }
 
 // They're used in turn, so a name comes back only after centuries.
@@ -112,6 +118,10 @@ pub spec fn Task.names(self, id: BookId) -> Bool {
   }
 }
 
+pub spec fn Task.alters(self, id: BookId) -> Bool {
+  self is :mending(book) | :comparing(book, _) and id == book
+}
+
 // If no seat is given, the task goes to the free scribe who suits it best.
 pub data Order { task: Task, seat: Int? = none }
 
@@ -132,6 +142,16 @@ pub type Outcome =
   | lent(BookId, House, due: Int)
 
 pub data Receipt { scribe: Text, outcome: Outcome }
+
+// The book hangs from its parent in the tree, and differs from it only where this scribe signed.
+pub spec fn Library.is_fresh_copy(self, made: BookId, parent: BookId, scribe: Text) -> Bool {
+  act = Act { job: :copying, scribe, year: @year, book: made.number }
+  has_book(@families, made)
+    and has_book(@families, parent)
+    and made.work == parent.work
+    and @book(made).origin == :copied(parent.number, scribe, @year)
+    and families.differs_only_by(@book(made).cells, @book(parent).cells, act)
+}
 
 // Carries out an order, whose books and seat have to exist.
 pub fn Library.give(edit self, order: Order) -> Receipt {
@@ -173,6 +193,22 @@ pub fn Library.give(edit self, order: Order) -> Receipt {
         or any witness in witnesses { cell == old @book(witness).cells[place] }
     }
   }
+
+  // A copy or a repair is signed by the scribe who's on the receipt, with this year and that book.
+  claim if succeeds and order.task is :copying(parent) {
+    result.outcome is :copied(named, made, _)
+      and named == parent
+      and not (old @volumes).has(made)
+      and @is_fresh_copy(made, parent, result.scribe)
+  }
+
+  claim if succeeds and order.task is :mending(id) {
+    act = Act { job: :repair, scribe: result.scribe, year: @year, book: id.number }
+    families.differs_only_by(@book(id).cells, old @book(id).cells, act)
+  }
+
+  // No other book changes.
+  claim every id, _ in old @volumes { order.task.alters(id) or @book(id) == old @book(id) }
 
   if @objection_to(order.task) is some(refusal) { fail refusal }
   seat = order.seat else @best_free_seat(order.task) else fail Refusal.all_busy
