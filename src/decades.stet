@@ -24,11 +24,28 @@ pub type Gift = parchment(leaves: Int) | book(BookId)
 pub fn Library.pass_decade(edit self) -> List<Event> {
   claim @year == old @year + 10
 
+  // Time makes holes, but changes no word, and brings back no lost book.
+  claim every id, _ in old @volumes { @has_aged(old self, id) }
+
+  // The only new books are Iona's, and the monk there copies the book that he was lent.
+  claim every made, _ in @volumes {
+    (old @volumes).has(made) or any lent: BookId { @is_gift_from_iona(old self, made, lent) }
+  }
+
   @year += 10
   var events = List<Event>()
   is_fire = @year >= first_fire_year and @rng.chance(fire_chance)
   if is_fire { events.push(:fire_broke_out) }
-  for id in @volumes.keys() {
+  ids = @volumes.keys()
+  for at, id in ids {
+    invariant @year == old @year + 10
+    invariant every done in 0..at { @has_aged(old self, ids[done]) }
+    invariant every left in at..ids.size { @is_untouched(old self, ids[left]) }
+    invariant every made, _ in @volumes {
+      (old @volumes).has(made)
+        or any done in 0..at { @is_gift_from_iona(old self, made, ids[done]) }
+    }
+
     match @volumes[id].place {
       :shelf | :desk => @age_at_home(id, is_fire, edit events)
       :lent(house, due) => @age_abroad(id, house, due, edit events)
@@ -41,7 +58,42 @@ pub fn Library.pass_decade(edit self) -> List<Event> {
   events
 }
 
+// All that a decade may do to a book. If it's at home it may get holes, each of which names this
+// year and this book. Once it's lost, nothing happens to it.
+spec fn Library.has_aged(self, before: Library, id: BookId) -> Bool {
+  if not @volumes.has(id) or not before.volumes.has(id) { return false }
+  match before.volumes[id].place {
+    :shelf | :desk => only_gains_holes(@book(id), before.book(id), id.number, @year)
+    :lent(_, _) => @book(id) == before.book(id)
+    :lost(_, _) => @is_untouched(before, id)
+  }
+}
+
+spec fn only_gains_holes(book: Book, was: Book, number: Int, year: Int) -> Bool {
+  book.origin == was.origin and book.cells.size == was.cells.size and every at, cell in book.cells {
+    cell == was.cells[at]
+      or (cell is :hole(mishap) and mishap.year == year and mishap.book == number)
+  }
+}
+
+spec fn Library.is_untouched(self, before: Library, id: BookId) -> Bool {
+  @volumes.has(id) and @volumes.get(id) == before.volumes.get(id) and @book(id) == before.book(id)
+}
+
+// It's a copy of a book that was at Iona, and has got home.
+spec fn Library.is_gift_from_iona(self, before: Library, made: BookId, lent: BookId) -> Bool {
+  before.volumes.get(lent) is some(Volume { place: :lent(:iona, _), .. })
+    and @volumes.get(lent) is some(Volume { place: :shelf, .. })
+    and @is_fresh_copy(made, lent, "a monk of Iona")
+}
+
 fn Library.age_at_home(edit self, id: BookId, is_fire: Bool, edit events: List<Event>) {
+  proved require @volumes.has(id)
+  claim @year == old @year
+  claim every other: BookId { @volumes.has(other) == (old @volumes).has(other) }
+  claim every other, _ in old @volumes { other == id or @is_untouched(old self, other) }
+  claim only_gains_holes(@book(id), old @book(id), id.number, @year)
+
   if is_fire and @rng.chance(burn_chance) { return @lose(id, :burned, edit events) }
 
   wear = @volumes[id].wear + wear_per_decade
@@ -55,6 +107,14 @@ fn Library.age_at_home(edit self, id: BookId, is_fire: Bool, edit events: List<E
 }
 
 fn Library.age_abroad(edit self, id: BookId, house: House, due: Int, edit events: List<Event>) {
+  proved require @volumes.has(id) and @volumes[id].place == :lent(house, due)
+  claim @year == old @year
+  claim every other, _ in old @volumes { other == id or @is_untouched(old self, other) }
+  claim @volumes.has(id) and @book(id) == old @book(id)
+  claim every made, _ in @volumes {
+    (old @volumes).has(made) or @is_gift_from_iona(old self, made, id)
+  }
+
   @volumes[id].wear += house.wear
   if @volumes[id].wear >= fatal_wear { return @lose(id, :crumbled, edit events) }
   if @year < due { return }

@@ -178,3 +178,19 @@ test "a hole that the compared books share isn't filled from a lost book" {
   _ = library.give(Order { task: :comparing(a3, [a2]), seat: each(0..3) })
   expect library.book(a3).page() == [:hole]
 }
+
+test "the monk of Iona copies the book that he was lent, mistake and all" {
+  var gifts = 0
+  for seed in 0..20 {
+    var library = library_with_shared_mistake(seed)
+    library.volumes[a1].place = :lost(:burned, 800)
+    _ = library.assign(:lending(a2, :iona))
+    for _ in 0..4 { _ = library.pass_decade() }
+    gift = library.families[0].books.get(3) else continue
+    expect gift.origin == :copied(a2.number, "a monk of Iona", 840)
+    expect gift.cells == library.book(a2).cells or gift.cells is [:changed(_, _, :word("fiend"))]
+    gifts += 1
+  }
+
+  expect gifts >= 10
+}
