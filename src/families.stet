@@ -1,5 +1,7 @@
 // The books of one work, with the history of every word in them. Only this module can change what
 // a book says.
+part blind_scribes
+
 import random { Rng }
 import ./passages { Passage }
 import ./perils { Peril }
@@ -121,7 +123,12 @@ pub fn Family.compare(edit self, compared: [Int], hand: Hand, edit rng: Rng) -> 
     }
   }
 
-  followed = hand.collate(compared.map(number => @books[number].page()), edit rng)
+  // Which book he follows depends only on their pages.
+  claim every place, witness in pages_followed(hand, old @pages(compared), old rng) {
+    @books[compared[0]].cells[place] == old @books[compared[witness]].cells[place]
+  }
+
+  followed = hand.collate(@pages(compared), edit rng)
   cells = List.filled_by(followed.size, place => @books[compared[followed[place]]].cells[place])
 
   edit book = @books[compared[0]]
@@ -131,6 +138,10 @@ pub fn Family.compare(edit self, compared: [Int], hand: Hand, edit rng: Rng) -> 
   }
 
   followed.count(witness => witness != 0)
+}
+
+fn Family.pages(self, numbers: [Int]) -> List<List<Reading>> {
+  numbers.map(number => @books[number].page())
 }
 
 // Makes holes in a book, and returns how many words it lost.

@@ -3,10 +3,17 @@ import cli
 import io
 import random { Rng }
 import ./ending
+import ./families { Family }
 import ./library { Library }
 import ./passages { Passage }
 import ./sayings
 import ./session { Session }
+
+// Books change only by an order or a decade, so the claims on those two cover the whole game.
+claim never uses Family.copy_book except [Library.give, Library.pass_decade]
+claim never uses Family.compare except [Library.give]
+claim never uses Family.mend except [Library.give]
+claim never uses Family.damage except [Library.pass_decade]
 
 // Keep a library alive for five centuries by copying its decaying books.
 data Options {
