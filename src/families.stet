@@ -47,6 +47,30 @@ pub type Family {
   // A word that isn't put down to a scribe or a mishap is the author's own.
   claim every book in @books { is_traced(book.cells, @original) }
 
+  // Nobody is blamed for a slip in a book that he didn't write, or a mender for more than a guess.
+  claim every book in @books {
+    every cell in book.cells { blames_fairly(cell, @books) }
+  }
+
+  // Every book but the first was copied from an older one, so they all hang in one tree.
+  claim @books.size > 0
+  claim every number, book in @books {
+    if book.origin is :copied(parent, _, _) { 0 <= parent < number } else { number == 0 }
+  }
+
+spec fn blames_fairly(cell: Cell, books: [Book]) -> Bool {
+  match cell {
+    :authentic(_) => true
+    :hole(mishap) => 0 <= mishap.book < books.size
+    :changed(change, act, seen) => 0 <= act.book < books.size and match act.job {
+      :copying => books[act.book].origin is :copied(_, scribe, year)
+        and scribe == act.scribe
+        and year == act.year
+      :repair => change is :guess(_) and seen == :hole
+    }
+  }
+}
+
 pub spec fn is_traced(cells: [Cell], original: [Text]) -> Bool {
   cells.size == original.size and every place in 0..cells.size {
     if cells[place] is :authentic(word) { word == original[place] }
@@ -56,6 +80,7 @@ pub spec fn is_traced(cells: [Cell], original: [Text]) -> Bool {
 // Starts a family with the author's own book.
 pub fn Family.new(passage: Passage) -> Family {
   claim result.original == passage.words
+  claim result.books is [book] and every cell in book.cells { cell is :authentic(_) }
 
   cells = passage.words.map(word => Cell.authentic(word))
   Family {
@@ -97,6 +122,11 @@ pub fn Family.mend(edit self, number: Int, scribe: Str, year: Int, edit rng: Rng
     year,
     book: number,
   })
+
+  // He leaves alone every word that can still be read.
+  claim every place, cell in old @books[number].cells {
+    cell is :hole(_) or @books[number].cells[place] == cell
+  }
 
   act = Act { job: :repair, scribe, year, book: number }
   changes = scribes.mend(@books[number].page(), edit rng)

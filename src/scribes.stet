@@ -90,7 +90,9 @@ fn is_lone_hole(marks: [Mark], at: Int) -> Bool {
 // phrase from elsewhere on the page. Unlike a copyist, he'll use a word that doesn't fit.
 pub fn mend(page: [Reading], edit rng: Rng) -> List<Change?> {
   claim result.size == page.size
-  claim every place, change in result { change is none or page[place] == :hole }
+  claim every place, change in result {
+    change is none or (change is some(:guess(_)) and page[place] == :hole)
+  }
 
   var marks = marks_on(page), changes = List<Change?>.filled(page.size, none)
   for at in 0..marks.size {
