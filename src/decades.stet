@@ -23,6 +23,7 @@ pub type Gift = parchment(leaves: Int) | book(BookId)
 
 pub fn Library.pass_decade(edit self) -> List<Event> {
   claim @year == old @year + 10
+  claim @parchment >= old @parchment
 
   // Time makes holes, but changes no word, and brings back no lost book.
   claim every id, _ in old @volumes { @has_aged(old self, id) }
@@ -38,7 +39,7 @@ pub fn Library.pass_decade(edit self) -> List<Event> {
   if is_fire { events.push(:fire_broke_out) }
   ids = @volumes.keys()
   for at, id in ids {
-    invariant @year == old @year + 10
+    invariant @year == old @year + 10 and @parchment >= old @parchment
     invariant every done in 0..at { @has_aged(old self, ids[done]) }
     invariant every left in at..ids.size { @is_untouched(old self, ids[left]) }
     invariant every made, _ in @volumes {
@@ -89,7 +90,7 @@ spec fn Library.is_gift_from_iona(self, before: Library, made: BookId, lent: Boo
 
 fn Library.age_at_home(edit self, id: BookId, is_fire: Bool, edit events: List<Event>) {
   proved require @volumes.has(id)
-  claim @year == old @year
+  claim @year == old @year and @parchment >= old @parchment
   claim every other: BookId { @volumes.has(other) == (old @volumes).has(other) }
   claim every other, _ in old @volumes { other == id or @is_untouched(old self, other) }
   claim only_gains_holes(@book(id), old @book(id), id.number, @year)
@@ -108,7 +109,7 @@ fn Library.age_at_home(edit self, id: BookId, is_fire: Bool, edit events: List<E
 
 fn Library.age_abroad(edit self, id: BookId, house: House, due: Int, edit events: List<Event>) {
   proved require @volumes.has(id) and @volumes[id].place == :lent(house, due)
-  claim @year == old @year
+  claim @year == old @year and @parchment >= old @parchment
   claim every other, _ in old @volumes { other == id or @is_untouched(old self, other) }
   claim @volumes.has(id) and @book(id) == old @book(id)
   claim every made, _ in @volumes {

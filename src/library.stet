@@ -143,6 +143,33 @@ pub type Outcome =
 
 pub data Receipt { scribe: Text, outcome: Outcome }
 
+// A copy takes enough whole leaves for the work in that hand, and other tasks are free.
+spec fn Library.cost_of(self, task: Task, hand: Hand) -> Int {
+  :copying(id) = task else return 0
+  family = @families.get(id.work) else return 0
+  family.original.size.ceil_div(hand.words_per_leaf)
+}
+
+spec fn Library.is_on_shelf(self, id: BookId) -> Bool {
+  @volumes.get(id) is some(Volume { place: :shelf, .. })
+}
+
+spec fn Library.is_fair(self, task: Task, desk: Desk) -> Bool {
+  not desk.is_busy and match task {
+    :copying(id) => @is_on_shelf(id) and @cost_of(task, desk.scribe.hand) <= @parchment
+    :comparing(id, witnesses) => @is_on_shelf(id) and every at, witness in witnesses {
+      @is_on_shelf(witness)
+        and witness.work == id.work
+        and witness != id
+        and not witnesses[..at].has(witness)
+    }
+    :mending(id) => @is_on_shelf(id) and any cell in @book(id).cells { cell is :hole(_) }
+    :lending(id, house) => @is_on_shelf(id) and every _, volume in @volumes {
+      if volume.place is :lent(borrower, _) { borrower != house }
+    }
+  }
+}
+
 // The book hangs from its parent in the tree, and differs from it only where this scribe signed.
 pub spec fn Library.is_fresh_copy(self, made: BookId, parent: BookId, scribe: Text) -> Bool {
   act = Act { job: :copying, scribe, year: @year, book: made.number }
@@ -163,6 +190,27 @@ pub fn Library.give(edit self, order: Order) -> Receipt {
   // No copy is free, and none is made on credit.
   claim if succeeds and order.task is :copying(_) {
     result.outcome is :copied(_, _, leaves) and 0 < leaves <= old @parchment
+  }
+
+  // A fair order is carried out, and no other. The scribe who does it was free, and is now busy.
+  claim if order.seat is some(seat) and 0 <= seat < old @desks.size {
+    succeeds == (old self).is_fair(order.task, old @desks[seat])
+  }
+
+  claim if order.seat is none and any desk in old @desks { not desk.is_busy } {
+    succeeds or any desk in old @desks {
+      not desk.is_busy and not (old self).is_fair(order.task, desk)
+    }
+  }
+
+  claim if succeeds {
+    any seat, desk in old @desks {
+      (order.seat is none or order.seat == seat)
+        and (old self).is_fair(order.task, desk)
+        and result.scribe == desk.scribe.name
+        and @desks == (old @desks).with_item_at(seat, Desk { ..desk, is_busy: true })
+        and @parchment == old @parchment - (old self).cost_of(order.task, desk.scribe.hand)
+    }
   }
 
   // Whatever a scribe reads is on the shelf.
@@ -207,7 +255,8 @@ pub fn Library.give(edit self, order: Order) -> Receipt {
     families.differs_only_by(@book(id).cells, old @book(id).cells, act)
   }
 
-  // No other book changes.
+  // No other book changes or moves.
+  claim every id, volume in old @volumes { order.task.names(id) or @volumes.get(id) == volume }
   claim every id, _ in old @volumes { order.task.alters(id) or @book(id) == old @book(id) }
 
   if @objection_to(order.task) is some(refusal) { fail refusal }
@@ -259,6 +308,11 @@ fn Library.objection_to(self, task: Task) -> Refusal? {
 }
 
 fn Library.best_free_seat(self, task: Task) -> Int? {
+  claim match result {
+    some(seat) => 0 <= seat < @desks.size and not @desks[seat].is_busy
+    none => every desk in @desks { desk.is_busy }
+  }
+
   // Work that needs no skill goes to the scribe who's least missed.
   preferred: [Hand; 3] = match task {
     :copying(_) => [:steady, :hasty, :learned]
@@ -266,7 +320,15 @@ fn Library.best_free_seat(self, task: Task) -> Int? {
     :mending(_) | :lending(_, _) => [:hasty, :learned, :steady]
   }
 
-  for hand in preferred {
+  prove every hand: Hand {
+    hand == preferred[0] or hand == preferred[1] or hand == preferred[2]
+  }
+
+  for at, hand in preferred {
+    invariant every desk in @desks {
+      desk.is_busy or every tried in 0..at { desk.scribe.hand != preferred[tried] }
+    }
+
     seat = @desks.find_where(desk => not desk.is_busy and desk.scribe.hand == hand)
     if seat is not none { return seat }
   }

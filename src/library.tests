@@ -194,3 +194,16 @@ test "the monk of Iona copies the book that he was lent, mistake and all" {
 
   expect gifts >= 10
 }
+
+test "an order goes to the best free copyist, even if only a hasty one could afford it" {
+  var library = small_library()
+  library.parchment = 2
+  expect library.assign(:copying(a1)) fails :short_of_parchment("Odo", 3)
+  expect library.give(Order { task: :copying(a1), seat: 1 }).outcome == :copied(a1, a2, 2)
+  expect library.parchment == 0
+}
+
+test "the parchment that Fulda is said to pay really arrives" {
+  var library = small_library()
+  expect library.receive_thanks(a1, :fulda) == :parchment(1) and library.parchment == 7
+}
