@@ -54,7 +54,7 @@ pub fn words_saved(game: Library, work: Int, original: [Text]) -> Int {
   true_words(game.book(best).cells, original)
 }
 
-pub fn report(game: Library, originals: [Passage]) -> List<Text> {
+pub fn report(game: Library, originals: [Passage]) -> List<Text> uses nothing {
   var lines: List<Text> = ["", "=== The year {game.year}: what has come down to us ==="]
   lines.push("A changed word is marked *so*, a hole ___, and a skipped passage [...].")
   for work, original in originals { lines.append(work_report(game, work, original)) }

@@ -51,7 +51,7 @@ const scribe_names: List<Text> = [
   "Aldred", "Cuthbert", "Fulbert", "Guibert", "Jocelin", "Lanfranc", "Maurus", "Osbern",
 ]
 
-pub fn Library.new(originals: [Passage], take rng: Rng) -> Library {
+pub fn Library.new(originals: [Passage], take rng: Rng) -> Library uses nothing {
   families = originals.map(passage => Family(passage))
   volumes = Map.of(range_of(families.size), work => {
     (BookId { work, number: 0 }, Volume { wear: rng.between(10, 45), place: :shelf })

@@ -42,7 +42,7 @@ table Blank | letter: u8 | choices: Str {
   verb      | 'v'        | "keep feed sell bless seek wash mend bury sow praise carry"
 }
 
-pub fn generate(edit rng: Rng) -> List<Passage> {
+pub fn generate(edit rng: Rng) -> List<Passage> uses nothing {
   chosen_patterns = rng.sample(patterns, work_count * sayings_per_work)
   subjects = rng.sample(Blank.quality.choices.words().list(), work_count)
   var works = List<Passage>()

@@ -36,19 +36,27 @@ pub type Session { pub readonly game: Library, has_quit: Bool = false }
 
 pub fn Session.new(take game: Library) -> Session { Session { game } }
 
-pub fn Session.opening(self, seed: Int) -> List<Text> {
+pub fn Session.opening(self, seed: Int) -> List<Text> uses nothing {
   ["THE COPYING ROOM (seed {seed})", "", "{introduction}", "", "{help}"] + narration.shelf(@game)
 }
 
 pub fn Session.is_over(self) -> Bool { @has_quit or @game.is_over() }
 
-pub fn Session.reply_to(edit self, line: Str) -> List<Text> {
+pub fn Session.reply_to(edit self, line: Str) -> List<Text> uses nothing {
+  // Only an order that's accepted or a decade can change the game, or use up any of its luck.
+  claim Library.give returned _ or Library.pass_decade called or identical(@game, old @game)
+
   if line.is_blank() { return [] }
   command = commands.parse(line, @game) catch e { return [e.reply] }
   @obey(command) catch reason { [narration.refusal(reason)] }
 }
 
 fn Session.obey(edit self, command: Command) -> List<Text> {
+  claim command is :order(_) | :next(_) | :auto(_) or identical(@game, old @game)
+
+  // No order is given but the player's own, unless he has asked for the steward.
+  claim before Library.give(_, order) { command == :order(order) or command is :auto(_) }
+
   match command {
     :order(order) => [narration.receipt(@game.give(order))]
     :next(decades) => @pass(decades, has_steward: false)
