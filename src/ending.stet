@@ -33,7 +33,6 @@ fn true_words(cells: [Cell], original: [Text]) -> Int {
   count
 }
 
-// If several books are equally good, it's the oldest.
 pub fn best_survivor(game: Library, work: Int, original: [Text]) -> BookId? {
   claim if result is some(best) {
     best.work == work and game.volumes[best].place is not :lost(_, _)
@@ -44,6 +43,14 @@ pub fn best_survivor(game: Library, work: Int, original: [Text]) -> BookId? {
     game.volumes[BookId { work, number }].place is :lost(_, _)
       or (result is some(best)
         and true_count(book.cells, original) <= true_count(game.book(best).cells, original))
+  }
+
+  // Of equally good books, it's the oldest.
+  claim if result is some(best) {
+    every number, book in game.families[work].books[..best.number] {
+      game.volumes[BookId { work, number }].place is :lost(_, _)
+        or true_count(book.cells, original) < true_count(game.book(best).cells, original)
+    }
   }
 
   game.survivors(work).min_by(id => -true_words(game.book(id).cells, original))
@@ -62,16 +69,21 @@ pub fn report(game: Library, originals: [Passage]) -> List<Text> uses nothing {
 }
 
 fn work_report(game: Library, work: Int, original: Passage) -> List<Text> {
+  // The best book's words and the account of its changes are in the report.
+  claim if best_survivor(game, work, original.words) is some(id) {
+    every line in beside_original(game.book(id).cells, original.words) { result.has(line) }
+  }
+
+  claim if best_survivor(game, work, original.words) is some(id) {
+    every line in trace_changes(work, game.book(id).cells, original.words) { result.has(line) }
+  }
+
   var lines: List<Text> = ["", "--- {of_work(work)}  {original.title} ---"]
   best = best_survivor(game, work, original.words)
   if best is some(id) {
     cells = game.book(id).cells
     lines.append(side_by_side("THE ORIGINAL", "THE BEST SURVIVING BOOK, {of_book(id)}"))
-    for (start, end) in sentences(original.words) {
-      written = original.words[start..end]
-      lines.append(side_by_side(written.join(" "), marked(cells[start..end], written)))
-    }
-
+    lines.append(beside_original(cells, original.words))
     traces = trace_changes(work, cells, original.words)
     if not traces.is_empty() { lines.append([""] + traces) }
   } else {
@@ -83,6 +95,13 @@ fn work_report(game: Library, work: Int, original: Passage) -> List<Text> {
     if game.volumes[id].place is :lost(_, _) { return [] }
     count = true_words(game.book(id).cells, original.words)
     ["{count} of {original.words.size} words are true{if id == best { ": the best" } else { "" }}"]
+  })
+}
+
+fn beside_original(cells: [Cell], original: [Text]) -> List<Text> {
+  sentences(original).flat_map(((start, end)) => {
+    written = original[start..end]
+    side_by_side(written.join(" "), marked(cells[start..end], written))
   })
 }
 
@@ -121,24 +140,55 @@ fn side_by_side(left: Str, right: Str) -> List<Text> {
   })
 }
 
-// Accounts for every place that doesn't have the author's word. Neighbors that have the same
-// cause share an entry.
+// Accounts for every place that doesn't have the author's word.
 fn trace_changes(work: Int, cells: [Cell], original: [Text]) -> List<Text> {
+  entries_for(work, cells, original).flat_map(entry => {
+    was = original[entry.start..entry.end].join(" ")
+    now = cells[entry.start..entry.end].filter_map(cell => written_word(cell)).join(" ")
+    change = if now.is_empty() or now == was { "\"{was}\"" } else { "\"{was}\" → \"{now}\"" }
+    narration.hanging("* ", "{change}: {entry.cause}.")
+  })
+}
+
+// Neighbors that have the same cause share an entry.
+data Entry { start: Int, end: Int, cause: Text }
+
+fn entries_for(work: Int, cells: [Cell], original: [Text]) -> List<Entry> {
+  require cells.size == original.size
+
+  // Each changed word, skip and hole is in exactly one entry, which gives its own cause.
+  claim every place, cell in cells {
+    cell is :authentic(_) or any entry in result { entry.start <= place < entry.end }
+  }
+
+  claim every at in 1..result.size { result[at - 1].end <= result[at].start }
+  claim every entry in result {
+    0 <= entry.start < entry.end <= cells.size and every place in entry.start..entry.end {
+      cause_of(work, cells[place], original[place]) == entry.cause
+    }
+  }
+
   causes = List.filled_by(cells.size, place => cause_of(work, cells[place], original[place]))
-  var lines = List<Text>(), start = 0
+  var entries = List<Entry>(), start = 0
   for place, cause in causes {
-    if place + 1 < causes.size and causes[place + 1] == cause { continue }
-    if cause is some(explanation) {
-      was = original[start..place + 1].join(" ")
-      now = cells[start..place + 1].filter_map(cell => written_word(cell)).join(" ")
-      change = if now.is_empty() or now == was { "\"{was}\"" } else { "\"{was}\" → \"{now}\"" }
-      lines.append(narration.hanging("* ", "{change}: {explanation}."))
+    invariant 0 <= start <= place and (start == place or place < causes.size)
+    invariant every open in start..place { causes[open] == causes[place] }
+    invariant every done in 0..start {
+      causes[done] is none or any entry in entries { entry.start <= done < entry.end }
     }
 
+    invariant every at in 1..entries.size { entries[at - 1].end <= entries[at].start }
+    invariant every entry in entries {
+      0 <= entry.start < entry.end <= start
+        and every done in entry.start..entry.end { causes[done] == entry.cause }
+    }
+
+    if place + 1 < causes.size and causes[place + 1] == cause { continue }
+    if cause is some(text) { entries.push(Entry { start, end: place + 1, cause: text }) }
     start = place + 1
   }
 
-  lines
+  entries
 }
 
 fn written_word(cell: Cell) -> Text? {
@@ -146,6 +196,8 @@ fn written_word(cell: Cell) -> Text? {
 }
 
 fn cause_of(work: Int, cell: Cell, original_word: Str) -> Text? {
+  claim (result is none) == (cell is :authentic(_))
+
   match cell {
     :authentic(_) => none
     :hole(mishap) => {
