@@ -1,6 +1,7 @@
 import random
 import ./families { Mishap }
 import ./library { Order }
+import ./random_play
 
 const copied = Act { job: :copying, scribe: "Odo", year: 900, book: 1 }
 const mended = Act { job: :repair, scribe: "Ivo", year: 950, book: 2 }
@@ -60,4 +61,194 @@ test "a lost book saves nothing" {
   lines = report(game, originals)
   expect lines.any(line => line.ends_with("NO BOOK SURVIVES"))
   expect lines.has("Works surviving: 0 of 1. True words: 0 of 2 (0%).")
+}
+
+// The rest of this file reads whole endings as a player would, and checks them against the books.
+// It calls none of the report's helpers, so that it can't share their mistakes.
+test "the printed ending is true to the game" (seed: u8) {
+  (opened, originals) = random_play.start(seed)
+  var sitting = opened, rng = random.new(seed)
+  while not sitting.is_over() {
+    for _ in 0..25 {
+      if not sitting.is_over() {
+        _ = sitting.reply_to(random_play.some_command(sitting.game, edit rng))
+      }
+    }
+
+    // The player may quit at any time.
+    check_ending(sitting.game, originals)
+  }
+}
+
+fn check_ending(game: Library, originals: [Passage]) {
+  printed = report(game, originals).join("\n")
+  (body, last_lines) = printed.cut_text("\n\nWorks surviving: ")
+  sections = body.split_text("\n\n--- ").list()
+  expect sections.size == 1 + originals.size
+
+  var saved = 0, total = 0, works_left = 0
+  for work, original in originals {
+    best = plainly_best(game, work, original)
+    check_work(sections[work + 1], game, work, original, best)
+    total += original.words.size
+    if best is some(id) {
+      saved += plain_score(game, id, original)
+      works_left += 1
+    }
+  }
+
+  totals = "{works_left} of 5. True words: {saved} of {total} ({saved * 100 / total}%)."
+  expect last_lines is some(text) and text.lines()[0] == totals
+}
+
+// This is enough for the generated sayings.
+fn plainly_true(cell: Cell, original: Str) -> Bool {
+  cell.reading() is :word(word)
+    and word.trim_chars(punctuation).equals_no_case_ascii(original.trim_chars(punctuation))
+}
+
+const punctuation = ascii_set(".,;")
+
+fn plain_score(game: Library, id: BookId, original: Passage) -> Int {
+  var score = 0
+  for place, cell in game.book(id).cells {
+    if plainly_true(cell, original.words[place]) { score += 1 }
+  }
+
+  score
+}
+
+fn plainly_best(game: Library, work: Int, original: Passage) -> BookId? {
+  var best: BookId? = none, best_score = -1
+  for id, volume in game.volumes {
+    if id.work != work or volume.place is :lost(_, _) { continue }
+    score = plain_score(game, id, original)
+    if score > best_score { (best, best_score) = (id, score) }
+  }
+
+  best
+}
+
+fn check_work(section: Str, game: Library, work: Int, original: Passage, best: BookId?) {
+  paragraphs = section.split_text("\n\n").list()
+  rows = paragraphs[0].lines()
+  expect rows[0] == "{of_work(work)}  {original.title} ---"
+  expect column(rows[2..], 0) == original.words
+  check_tree(paragraphs[paragraphs.size - 1], game, work, original, best)
+
+  account = paragraphs[1..paragraphs.size - 1].join("\n")
+  if best is some(id) {
+    expect rows[1].ends_with("│ THE BEST SURVIVING BOOK, {of_book(id)}")
+    check_wording(column(rows[2..], 1), game.book(id).cells, original)
+    check_account(account, work, game.book(id).cells, original)
+  } else {
+    expect column(rows[1..], 1) == ["NO", "BOOK", "SURVIVES"] and account.is_empty()
+  }
+}
+
+fn column(rows: [Str], side: Int) -> List<Text> {
+  rows.flat_map(row => row.split_text("│").list()[side].words().map(word => "{word}"))
+}
+
+fn check_wording(printed: [Text], cells: [Cell], original: Passage) {
+  expected = List.filled_by(cells.size, place => match cells[place].reading() {
+    :word(word) if plainly_true(cells[place], original.words[place]) => "{word}"
+    :word(word) => "*{word}*"
+    :hole => "___"
+    :skipped => "[...]"
+  })
+
+  expect with_skips_merged(printed) == with_skips_merged(expected)
+}
+
+fn with_skips_merged(shown: [Text]) -> List<Text> {
+  var merged = List<Text>()
+  for word in shown {
+    if word != "[...]" or merged.last() != word { merged.push(word) }
+  }
+
+  merged
+}
+
+// The entries have to go through the book's changes in order, with none left out or left over.
+fn check_account(account: Str, work: Int, cells: [Cell], original: Passage) {
+  places =
+    List.filled_by(cells.size, place => place).filter(place => cells[place] is not :authentic(_))
+  unwrapped = account.replace("\n  ", " ")
+  var done = 0
+  for entry in unwrapped.lines() {
+    (change, cause) = entry.trim_prefix(`* "`).cut_text(`": `)
+    (was, now) = change.cut_text(`" → "`)
+    for at, word in was.words().list() {
+      cell = cells[places[done]]
+      expect word == original.words[places[done]]
+      expect cause is some(text) and text.ends_with(signature(work, cell))
+      if cell.reading() is :word(written) { expect (now else was).words().get(at) == written }
+      done += 1
+    }
+  }
+
+  expect done == places.size
+}
+
+fn signature(work: Int, cell: Cell) -> Text {
+  match cell {
+    :authentic(_) => panic("the author's own word has no entry")
+    :hole(mishap) => " {mishap.peril.name} in {of_work(work)}{mishap.book + 1}, {mishap.year}."
+    :changed(_, act, _) => {
+      job = if act.job == :copying { "writing" } else { "mending" }
+      " by {act.scribe} when {job} {of_work(work)}{act.book + 1}, {act.year}."
+    }
+  }
+}
+
+// A book as the tree shows it. Its `lines` begin with its own, and go on to the remarks below it.
+data Drawn { parent: Text?, lines: List<Text> }
+
+fn read_tree(tree: Str, work: Int) -> Map<Text, Drawn> {
+  var drawn = Map<Text, Drawn>(), ancestors = List<Text>()
+  for line in tree.lines() {
+    (branches, text) = unicode.split_prefix_where(line, c => c is ' ' | '│' | '├' | '└' | '─')
+    if text.starts_with(of_work(work)) {
+      name = text.cut(' ').0
+      expect not drawn.has(name)
+      ancestors.truncate(branches.char_count() / 2)
+      drawn[name] = Drawn { parent: ancestors.last(), lines: [] }
+      ancestors.push(name)
+    }
+
+    drawn[ancestors[ancestors.size - 1]].lines.push(text)
+  }
+
+  drawn
+}
+
+fn check_tree(tree: Str, game: Library, work: Int, original: Passage, best: BookId?) {
+  drawn = read_tree(tree, work)
+  names = List.filled_by(game.families[work].books.size, number => of_book(BookId { work, number }))
+  expect drawn.size == names.size
+  for number, book in game.families[work].books {
+    id = BookId { work, number }
+    var parent: Text? = none, birth = "the author's book"
+    if book.origin is :copied(from, scribe, year) {
+      (parent, birth) = (names[from], "by {scribe}, {year}")
+    }
+
+    place = game.volumes[id].place
+    fate = match place {
+      :shelf | :desk => "SURVIVES"
+      :lent(house, _) => "SURVIVES at {house.title}"
+      :lost(how, year) => "{how.name} in {year}"
+    }
+
+    var lines: List<Text> = ["{names[number]} {birth}; {fate}"]
+    sources = book.sources.map(source => names[source]).join(", ")
+    if not sources.is_empty() { lines.push("corrected from {sources}") }
+    if place is not :lost(_, _) {
+      score = "{plain_score(game, id, original)} of {original.words.size} words are true"
+      lines.push(if id == best { "{score}: the best" } else { score })
+    }
+
+    expect drawn[names[number]] == Drawn { parent, lines }
+  }
 }

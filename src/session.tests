@@ -1,36 +1,10 @@
 // These tests play whole games of random commands, and check the rules from the player's side.
-import random { Rng }
+import random
 import ./ending
 import ./families { Job }
 import ./library { BookId }
-import ./passages { Passage }
-import ./sayings
+import ./random_play { some_book, some_command, start }
 import ./shelfmarks { of_book, of_work }
-
-fn start(seed: Int) -> (Session, List<Passage>) {
-  var rng = random.new(seed)
-  originals = sayings.generate(edit rng)
-  (Session(Library(originals, rng)), originals)
-}
-
-// Mostly one of the work's last few books, which may be lost or away.
-fn some_book(game: Library, work: Int, edit rng: Rng) -> Text {
-  of_book(rng.choice(game.all_books(work).last_items(3)) else panic("a work has a book"))
-}
-
-fn some_command(game: Library, edit rng: Rng) -> Text {
-  work = rng.below(game.families.size)
-  book = some_book(game, work, edit rng)
-  match rng.below(10) {
-    0..=2 => "copy {book}"
-    3 => "copy {book} by {game.desks[rng.below(3)].scribe.name}"
-    4 => "compare {book} {some_book(game, work, edit rng)}"
-    5 => "compare {book} {some_book(game, work, edit rng)} {some_book(game, work, edit rng)}"
-    6 => "mend {book}"
-    7 => "lend {book} {["fulda", "iona", "toledo"][rng.below(3)]}"
-    else => "next"
-  }
-}
 
 test "every changed word names a job that the player was told of" (seed: u8) {
   (opened, originals) = start(seed)
