@@ -59,12 +59,15 @@ pub fn Library.pass_decade(edit self) -> List<Event> {
   events
 }
 
-// All that a decade may do to a book. If it's at home it may get holes, each of which names this
-// year and this book. Once it's lost, nothing happens to it.
+// What a decade does to a book. If it's at home it wears, and may get holes, each of which names
+// this year and this book. Once it's lost, nothing happens to it.
 spec fn Library.has_aged(self, before: Library, id: BookId) -> Bool {
   if not @volumes.has(id) or not before.volumes.has(id) { return false }
   match before.volumes[id].place {
-    :shelf | :desk => only_gains_holes(@book(id), before.book(id), id.number, @year)
+    :shelf | :desk => {
+      only_gains_holes(@book(id), before.book(id), id.number, @year)
+        and has_worn(@volumes[id], before.volumes[id])
+    }
     :lent(_, _) => @book(id) == before.book(id)
     :lost(_, _) => @is_untouched(before, id)
   }
@@ -75,6 +78,12 @@ spec fn only_gains_holes(book: Book, was: Book, number: Int, year: Int) -> Bool 
     cell == was.cells[at]
       or (cell is :hole(mishap) and mishap.year == year and mishap.book == number)
   }
+}
+
+// No book can take twenty decades of this.
+spec fn has_worn(volume: Volume, was: Volume) -> Bool {
+  volume.place is :lost(_, _)
+    or (volume.place == :shelf and was.wear + fatal_wear.ceil_div(20) <= volume.wear < fatal_wear)
 }
 
 spec fn Library.is_untouched(self, before: Library, id: BookId) -> Bool {
@@ -94,6 +103,7 @@ fn Library.age_at_home(edit self, id: BookId, is_fire: Bool, edit events: List<E
   claim every other: BookId { @volumes.has(other) == (old @volumes).has(other) }
   claim every other, _ in old @volumes { other == id or @is_untouched(old self, other) }
   claim only_gains_holes(@book(id), old @book(id), id.number, @year)
+  claim has_worn(@volumes[id], old @volumes[id])
 
   if is_fire and @rng.chance(burn_chance) { return @lose(id, :burned, edit events) }
 

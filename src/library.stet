@@ -155,8 +155,12 @@ spec fn Library.is_on_shelf(self, id: BookId) -> Bool {
 }
 
 spec fn Library.is_fair(self, task: Task, desk: Desk) -> Bool {
-  not desk.is_busy and match task {
-    :copying(id) => @is_on_shelf(id) and @cost_of(task, desk.scribe.hand) <= @parchment
+  not desk.is_busy and @has_books_for(task) and @cost_of(task, desk.scribe.hand) <= @parchment
+}
+
+spec fn Library.has_books_for(self, task: Task) -> Bool {
+  match task {
+    :copying(id) => @is_on_shelf(id)
     :comparing(id, witnesses) => @is_on_shelf(id) and every at, witness in witnesses {
       @is_on_shelf(witness)
         and witness.work == id.work
@@ -255,6 +259,13 @@ pub fn Library.give(edit self, order: Order) -> Receipt {
     families.differs_only_by(@book(id).cells, old @book(id).cells, act)
   }
 
+  // Each book that's used is the worse for it, and can't serve another job in this decade.
+  claim if succeeds {
+    every id in order.task.books() {
+      @volumes[id].place is :desk | :lent(_, _) and @volumes[id].wear > old @volumes[id].wear
+    }
+  }
+
   // No other book changes or moves.
   claim every id, volume in old @volumes { order.task.names(id) or @volumes.get(id) == volume }
   claim every id, _ in old @volumes { order.task.alters(id) or @book(id) == old @book(id) }
@@ -286,15 +297,39 @@ pub fn Library.give(edit self, order: Order) -> Receipt {
 
   @desks[seat].is_busy = true
   place = if outcome is :lent(_, house, due) { Place.lent(house, due) } else { Place.desk }
-  for id in order.task.books() {
-    @volumes[id] = Volume { wear: @volumes[id].wear + handling_wear, place }
+  take_down(edit @volumes, order.task.books(), place)
+  Receipt { scribe: scribe.name, outcome }
+}
+
+fn take_down(edit volumes: Map<BookId, Volume>, ids: [BookId], place: Place) {
+  claim every id: BookId { ids.has(id) or volumes.get(id) == (old volumes).get(id) }
+  claim every id in ids {
+    (old volumes).get(id) is some(was)
+      and volumes.get(id) is some(volume)
+      and volume.place == place
+      and volume.wear > was.wear
   }
 
-  Receipt { scribe: scribe.name, outcome }
+  for at, id in ids {
+    invariant every other: BookId {
+      ids[..at].has(other) or volumes.get(other) == (old volumes).get(other)
+    }
+
+    invariant every done in ids[..at] {
+      (old volumes).get(done) is some(was)
+        and volumes.get(done) is some(volume)
+        and volume.place == place
+        and volume.wear > was.wear
+    }
+
+    volumes[id] = Volume { wear: volumes[id].wear + handling_wear, place }
+  }
 }
 
 // Why these books can't be used for this task, whoever does it.
 fn Library.objection_to(self, task: Task) -> Refusal? {
+  claim (result is none) == @has_books_for(task)
+
   books = task.books()
   if books.first_where(id => @volumes[id].place != :shelf) is some(id) {
     return :not_on_shelf(id, @volumes[id].place)

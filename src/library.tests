@@ -189,6 +189,7 @@ test "the monk of Iona copies the book that he was lent, mistake and all" {
     gift = library.families[0].books.get(3) else continue
     expect gift.origin == :copied(a2.number, "a monk of Iona", 840)
     expect gift.cells == library.book(a2).cells or gift.cells is [:changed(_, _, :word("fiend"))]
+    expect library.volumes[BookId { ..a2, number: 3 }] == Volume { wear: 0, place: :shelf }
     gifts += 1
   }
 
@@ -206,4 +207,65 @@ test "an order goes to the best free copyist, even if only a hasty one could aff
 test "the parchment that Fulda is said to pay really arrives" {
   var library = small_library()
   expect library.receive_thanks(a1, :fulda) == :parchment(1) and library.parchment == 7
+}
+
+test "the news of a decade's damage matches the new holes, and only a fire chars or burns" (
+  seed: u8,
+) {
+  var library = small_library(seed)
+  while not library.is_over() {
+    before = copy library.volumes
+    events = library.pass_decade()
+    is_fire = events.has(:fire_broke_out)
+    expect library.year >= 860 or not is_fire
+    for id, was in before {
+      expect is_fire or not events.has(:book_lost(id, :burned))
+      for peril in Peril.all {
+        mishap = Mishap { peril, year: library.year, book: id.number }
+        holes = library.book(id).cells.count(cell => cell == :hole(mishap))
+        told = events.filter(
+          event => event is :damaged(book, cause, _) and book == id and cause == peril
+        )
+        if holes == 0 {
+          expect told.is_empty()
+        } else {
+          expect told == [:damaged(id, peril, holes)] and (is_fire or peril != :fire)
+          expect library.volumes[id].wear > was.wear + wear_per_decade
+        }
+      }
+    }
+  }
+}
+
+test "a scribe serves for 30 to 60 years" (seed: u8) {
+  var library = small_library(seed), hired = Map<Text, Int>()
+  for desk in library.desks { hired[desk.scribe.name] = first_year }
+  for _ in 0..20 {
+    events = library.pass_decade()
+    for event in events {
+      :succeeded(retired, successor) = event else continue
+      expect 30 <= library.year - hired[retired] <= 60
+      hired[successor.name] = library.year
+    }
+  }
+}
+
+test "a loan is carried by the scribe who's least missed" {
+  var library = small_library()
+  expect library.assign(:lending(a1, :fulda)).scribe == "Bede"
+  expect library.assign(:lending(b1, :iona)).scribe == "Alcuin"
+}
+
+test "Toledo keeps a book that would crumble at home, though it may never come back" {
+  var places = List<Place>()
+  for seed in 0..40 {
+    var library = small_library(seed)
+    library.volumes[a1].wear = 70
+    _ = library.assign(:lending(a1, :toledo))
+    for _ in 0..10 { _ = library.pass_decade() }
+    places.push(library.volumes[a1].place)
+  }
+
+  vanished = places.count(place => place == :lost(:vanished, 900))
+  expect 1 <= vanished <= 10 and places.count(place => place == :shelf) == 40 - vanished
 }
