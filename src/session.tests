@@ -75,3 +75,39 @@ test "the game stops in 1300, however many decades are asked for" {
 test "the opening fits a terminal of 80 columns" {
   expect start(1).0.opening(1).join("\n").lines().all(line => line.size <= 80)
 }
+
+// The words on the lines that begin with a book's name.
+fn words_beside(name: Str, lines: [Text]) -> List<Text> {
+  lines.flat_map(line => (line.strip_prefix("{name} ") else "").words().map(word => "{word}"))
+}
+
+test "the player reads just what a book at home says, and nothing of any other" (seed: u8) {
+  var sitting = start(seed).0, rng = random.new(seed)
+  while not sitting.is_over() {
+    work = rng.below(5)
+    side_by_side = sitting.reply_to("read {of_work(work)}")
+    for id in sitting.game.all_books(work) {
+      name = of_book(id)
+      alone = sitting.reply_to("read {name}")
+      says = sitting.game.book(id).page().filter_map(seen => match seen {
+        :word(word) => some("{word}")
+        :hole => some("___")
+        :skipped => none
+      })
+
+      match sitting.game.volumes[id].place {
+        :shelf | :desk => {
+          expect words_beside(name, [alone.join(" ")]) == says
+          expect side_by_side == alone or words_beside(name, side_by_side) == says
+          continue
+        }
+        :lent(house, due) => expect alone == ["{name} is at {house.title} until {due}."]
+        :lost(fate, year) => expect alone == ["{name} {fate.name} in {year}."]
+      }
+
+      expect words_beside(name, side_by_side).is_empty()
+    }
+
+    _ = sitting.reply_to(some_command(sitting.game, edit rng))
+  }
+}
