@@ -269,3 +269,11 @@ test "Toledo keeps a book that would crumble at home, though it may never come b
   vanished = places.count(place => place == :lost(:vanished, 900))
   expect 1 <= vanished <= 10 and places.count(place => place == :shelf) == 40 - vanished
 }
+
+test "a book on loan keeps its work and the game alive" {
+  var library = library_with_shared_mistake(1)
+  _ = library.assign(:lending(a1, :toledo))
+  for id in [a2, a3] { library.volumes[id].wear = fatal_wear }
+  expect library.pass_decade().count(event => event is :work_lost(_)) == 0
+  expect library.survivors(0) == [a1] and not library.is_over()
+}

@@ -1,5 +1,6 @@
 // These tests run the real main on a simulated machine.
 import server/scenarios { CommandResult, run_command }
+import ./random_play
 
 fn with_tool(scene: fn()) {
   scenarios.run(
@@ -37,5 +38,31 @@ test "a file that's missing or has no passages is refused" with scenarios {
       == CommandResult { exit_code: 2, stderr: "copying-room: \"x\": no such file or folder\n" }
     expect run_command("blank")
       == CommandResult { exit_code: 2, stderr: "copying-room: the file has no passages\n" }
+  })
+}
+
+test "however a game stops, its own ending is printed last" with scenarios {
+  with_tool(() => {
+    input = each("auto 50\nshelf\n", "auto 20\nquit\n", "auto 20", "next 50\n", "")
+    (opened, originals) = random_play.start(3)
+    var sitting = opened
+    for line in input.lines() { _ = sitting.reply_to(line) }
+
+    result = run_command("--seed 3", input: input)
+    expect result.exit_code == 0
+    expect result.stdout.ends_with(ending.report(sitting.game, originals).join("\n") + "\n")
+  })
+}
+
+test "seed 3 gives the game that's in the README" with scenarios {
+  with_tool(() => {
+    printed = run_command("--seed 3", input: "auto 50\n").stdout
+    expect printed.contains(
+      "When the cat is in the barn, the fool  │ When the cat is in [...] the *wall.*"
+    )
+    expect printed.contains(
+      `* "the barn, the fool is in": skipped by Walafrid when writing B6, 1090.`
+    )
+    expect printed.contains(`* "well." → "wall.": misread by Alcuin when writing B2, 810.`)
   })
 }

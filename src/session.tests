@@ -72,6 +72,17 @@ test "the game stops in 1300, however many decades are asked for" {
   expect sitting.is_over() and sitting.game.year == 1300
 }
 
+test "next passes the decades asked for, but stops when the last book is lost" (seed: u8) {
+  var sitting = start(seed).0
+  _ = sitting.reply_to("next 3")
+  expect sitting.game.year == 830 and not sitting.is_over()
+
+  _ = sitting.reply_to("next 50")
+  game = sitting.game
+  expect sitting.is_over() and game.volumes.all((_, volume) => volume.place is :lost(_, _))
+  expect game.volumes.any((_, volume) => volume.place is :lost(_, year) and year == game.year)
+}
+
 test "the opening fits a terminal of 80 columns" {
   expect start(1).0.opening(1).join("\n").lines().all(line => line.size <= 80)
 }
