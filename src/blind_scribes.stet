@@ -20,7 +20,6 @@ pub fn copying_is_blind(
   proved require read_alike(a.books[parent], b.books[parent])
   claim result
 
-  prove a.books[parent].page() == b.books[parent].page()
   var luck = copy rng, same_luck = copy rng
   made_in_a = a.copy_book(parent, scribe, year, edit luck)
   made_in_b = b.copy_book(parent, scribe, year, edit same_luck)

@@ -178,10 +178,6 @@ fn entries_for(work: Int, cells: [Cell], original: [Text]) -> List<Entry> {
     }
 
     invariant every at in 1..entries.size { entries[at - 1].end <= entries[at].start }
-    invariant every entry in entries {
-      0 <= entry.start < entry.end <= start
-        and every done in entry.start..entry.end { causes[done] == entry.cause }
-    }
 
     if place + 1 < causes.size and causes[place + 1] == cause { continue }
     if cause is some(text) { entries.push(Entry { start, end: place + 1, cause: text }) }

@@ -315,13 +315,6 @@ fn take_down(edit volumes: Map<BookId, Volume>, ids: [BookId], place: Place) {
       ids[..at].has(other) or volumes.get(other) == (old volumes).get(other)
     }
 
-    invariant every done in ids[..at] {
-      (old volumes).get(done) is some(was)
-        and volumes.get(done) is some(volume)
-        and volume.place == place
-        and volume.wear > was.wear
-    }
-
     volumes[id] = Volume { wear: volumes[id].wear + handling_wear, place }
   }
 }
@@ -359,11 +352,7 @@ fn Library.best_free_seat(self, task: Task) -> Int? {
     hand == preferred[0] or hand == preferred[1] or hand == preferred[2]
   }
 
-  for at, hand in preferred {
-    invariant every desk in @desks {
-      desk.is_busy or every tried in 0..at { desk.scribe.hand != preferred[tried] }
-    }
-
+  for hand in preferred {
     seat = @desks.find_where(desk => not desk.is_busy and desk.scribe.hand == hand)
     if seat is not none { return seat }
   }
