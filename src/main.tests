@@ -64,5 +64,9 @@ test "seed 3 gives the game that's in the README" with scenarios {
       `* "the barn, the fool is in": skipped by Walafrid when writing B6, 1090.`
     )
     expect printed.contains(`* "well." → "wall.": misread by Alcuin when writing B2, 810.`)
+    expect printed.lines().last_items(2) == [
+      "Works surviving: 5 of 5. True words: 97 of 210 (46%).",
+      "Much wisdom is handed down, and some of it is the authors'.",
+    ]
   })
 }
