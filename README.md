@@ -38,21 +38,50 @@ have both, and you'll do much better.
 
 ## What's proved
 
+**A scribe works only from the books at hand.**
+- He uses just the books that his order names, and those are on the shelf. The monk of Iona copies
+  the book that he was lent, and only if it gets home. Nobody else copies, compares or mends.
+- With the same luck, he writes the same words from pages that read alike, whatever the original
+  and the other books say, and whoever wrote each word.
+
+**Every changed word traces to one act.**
 - Every word in every book is the author's own word for that place, or else carries one act of
   copying or repair. Every skip carries its act, and every hole its mishap.
-- A new copy differs from its parent only at places that name this copy's scribe, year and book,
-  and copying changes no other book. Likewise, mending and damage change only their own book, and
-  sign each change.
-- Comparing writes nothing that isn't at the same place in one of the compared books. So a mistake
-  that they all share stays.
-- An order is only carried out on books that are on the shelf. A copy costs parchment that the
-  library has, other orders cost none, and a refused order changes nothing.
-- The book that's chosen for the ending isn't lost, and no surviving book has more true words.
-  Whether two spellings count as the same word is only tested.
+- A new copy differs from its parent only at places that name this copy's scribe, year and book.
+  However far a copyist's slip spreads, it names the scribe and year of the book it was made in.
+- Mending changes only holes, and signs each guess. An order changes no book but the one that it
+  mends or corrects. Time changes no word: it only makes holes, in books that are at home.
+- The ending's account of a work covers each changed word, skip and hole of its best book once,
+  with that place's own cause. How a cause is worded is only tested.
+
+**Comparing can't undo a shared mistake.** It writes nothing that isn't at the same place in one of
+the books that the order names.
+
+**Parchment, scribes and books are spent fairly.**
+- A copy costs the leaves that its work takes in that hand, out of parchment that the library has.
+  Other orders cost none, a decade takes none away, and a refused order changes nothing.
+- An order that names a free scribe is carried out if its books suit the job and there's parchment
+  for it. One that names nobody is, if someone's free and every free scribe could do it. Which of
+  them gets it is only tested.
+- A job ties up its scribe and its books, and wears those books. Each decade at home adds at least a
+  twentieth of the wear that destroys a book. A lost book stays lost.
+- Looking at things changes nothing in the game, not even its luck.
+
+**The ending shows the best survivor.** The book that's chosen isn't lost, no surviving book has
+more true words, and of equals it's the oldest. Its lines are in the work's report. Whether two
+spellings count as the same word is only tested.
+
+The proofs start from a command that has been understood, and stop short of the printed page. They
+don't rule out a crash: many indexes and sums are checked as the game runs, such as that an order's
+books exist.
 
 ## What's only tested
 
-The original isn't part of the game's state, and a scribe's code is only given what shows on the
-page. That his work doesn't depend on which words are the author's is tested, as are the kinds of
-mistakes that he makes, that comparing and mending do some good, decay, lending, the commands, all
-that's printed, that a seed repeats a game, and that careful play beats the steward.
+- All that's printed. Tests play games of random commands, and check what `read` shows and the
+  ending's columns, account, trees and totals against the books.
+- Reading commands and passages, and generating sayings.
+- The kinds of mistakes that scribes make, and that comparing and mending do some good.
+- How damp, mice and fire strike, each house's terms, and the supply of parchment and scribes.
+- That a seed repeats a game, though the compiler checks that the game's code reads no clock, file
+  or outside randomness.
+- When a game ends, and that careful play beats the steward.
