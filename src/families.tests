@@ -71,6 +71,34 @@ test "a shared mistake outvotes the truth, and still names the scribe who made i
   expect family.books[0].cells[0] is :changed(:swap("fiend"), act, _) and act.book == first
 }
 
+// Copies the author's book until a copy skips just those places, and returns that copy's number.
+fn Family.copy_until_skip(edit self, start: Int, end: Int, edit rng: Rng) -> Int {
+  var wanted = @books[0].page()
+  for place in start..end { wanted[place] = :skipped }
+  for _ in 0..1000 {
+    number = @copy_book(0, odo, 800, edit rng)
+    if @books[number].page() == wanted { return number }
+  }
+
+  panic("no scribe makes that skip")
+}
+
+test "books that left out the same words can't restore them, wherever each eye jumped" {
+  (text, start, length) = each(
+    ("Holy holy holy is the Lord", 1, 1),
+    ("The wind comes to the fool as the wind comes to the monk.", 2, 7),
+  )
+
+  var rng = random.new(1), family = family_of(text)
+  early = family.copy_until_skip(start, start + length, edit rng)
+  late = family.copy_until_skip(start + 1, start + 1 + length, edit rng)
+  expect family.compare([early, late], :learned, edit rng) == 0
+  expect family.compare([late, early], :learned, edit rng) == 0
+
+  expect family.compare([early, late, 0], :learned, edit rng) == length
+  expect family.books[early].cells == family.books[0].cells
+}
+
 test "a guessed word names its repair, even if the guess is right" {
   var rng = random.new(1), family = family_of("amen ".repeat(100))
   words_lost = family.damage(Mishap { peril: :damp, year: 800, book: 0 }, edit rng)
