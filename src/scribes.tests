@@ -110,6 +110,63 @@ test "the word that most books have wins, and a tie goes to the first witness" {
   expect collated(:learned, ["goat", "_", "_", "boat"]) == [3]
 }
 
+// What the first page reads once a scribe who misses nothing has corrected it.
+fn corrected(pages: [List<Reading>]) -> List<Reading> {
+  var rng = random.new(1)
+  followed = Hand.learned.collate(pages, edit rng)
+  List
+    .filled_by(followed.size, place => pages[followed[place]][place])
+    .filter(reading => reading != :skipped)
+}
+
+// A page that reads like the passage, with skips that may be anywhere.
+fn with_skips(passage: [Reading], skips: Int, edit rng: Rng) -> List<Reading> {
+  var page = copy passage
+  for _ in 0..skips { page.insert(rng.between(0, page.size), :skipped) }
+  page
+}
+
+test "where the books read the same he changes nothing, and he still corrects what's around it" (
+  tokens: List<Token>,
+  seed: Int,
+) {
+  var rng = random.new(seed)
+  passage = page_from(tokens).filter(reading => reading != :skipped)
+  skips = rng.between(1, 8)
+  pages = List.filled_by(rng.between(2, 4), book => {
+    (opening, closing) = if book == 0 {
+      ("- so", "and _ ham")
+    } else {
+      ("just so", "and then amen")
+    }
+
+    page_of(opening) + with_skips(passage, skips, edit rng) + page_of(closing)
+  })
+
+  expect corrected(pages) == page_of("just so") + passage + page_of("and then amen")
+}
+
+test "a word is never repeated more often than in the fullest book" (seed: Int) {
+  var rng = random.new(seed)
+  counts = List.filled_by(rng.between(2, 4), _ => rng.between(1, 8))
+  pages = counts.map(count => with_skips(page_of("holy ".repeat(count)), 8 - count, edit rng))
+  expect counts[0] <= corrected(pages).size and counts.any(count => corrected(pages).size <= count)
+}
+
+test "a book that lacks nothing fills every gap, whatever the other books lack" (
+  tokens: List<Token>,
+  seed: Int,
+) {
+  var rng = random.new(seed)
+  whole = page_from(tokens).filter(reading => reading is :word(_))
+  var pages = List.filled_by(rng.between(1, 3), _ => {
+    whole.map(word => [word, word, Reading.hole, Reading.skipped][rng.below(4)])
+  })
+
+  pages.insert(rng.between(1, pages.size), whole)
+  expect corrected(pages) == whole
+}
+
 test "a hasty scribe overlooks some differences" {
   followed = collated(:hasty, ["goat ".repeat(50), "boat ".repeat(50)])
   expect followed.has(0) and followed.has(1)
