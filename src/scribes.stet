@@ -2,6 +2,7 @@
 // else: not the original, and not the record of who wrote which word. Keep it so, by importing
 // neither the passages nor the families here.
 import random { Rng }
+import ./tangles
 import ./words
 
 // What a book has at one place in a work. A hole can be seen, but a skipped word leaves no mark.
@@ -133,7 +134,8 @@ fn are_same_word(marks: [Mark], a: Int, b: Int) -> Bool {
 }
 
 // Corrects the first page against the others, and returns which page he follows at each place.
-// He can always see that words are missing, but may overlook that two words differ.
+// He can always see that words are missing, but may overlook that two words differ. He takes
+// nothing from a passage that he can't line up.
 pub fn Hand.collate(self, pages: [List<Reading>], edit rng: Rng) -> List<Int> {
   require pages.size > 0
   proved require every page in pages { page.size == pages[0].size }
@@ -142,8 +144,9 @@ pub fn Hand.collate(self, pages: [List<Reading>], edit rng: Rng) -> List<Int> {
     0 <= followed < pages.size and (followed == 0 or pages[followed][place] is :word(_))
   }
 
+  usable = tangles.leave_out(pages)
   List.filled_by(pages[0].size, place => {
-    readings = pages.map(page => page[place])
+    readings = usable.map(page => page[place])
     followed = best_attested(readings) else return 0
     if not readings[0].agrees_with(readings[followed])
         and (readings[0] is not :word(_) or rng.chance(@notice_chance)) {

@@ -167,6 +167,15 @@ test "a book that lacks nothing fills every gap, whatever the other books lack" 
   expect corrected(pages) == whole
 }
 
+test "skips that overlap are left alone, and skips that are apart are made good" {
+  expect collated(:learned, ["a - - d e", "a b - - e"]) == [0, 0, 0, 0, 0]
+  expect collated(:learned, ["a - c d e", "a b c - e"]) == [0, 1, 0, 0, 0]
+}
+
+test "a hole doesn't make a shared omission look like two" {
+  expect collated(:learned, ["ho - _ ho ho end", "ho ho ho ho - end"]) == [0, 0, 0, 0, 0, 0]
+}
+
 test "a hasty scribe overlooks some differences" {
   followed = collated(:hasty, ["goat ".repeat(50), "boat ".repeat(50)])
   expect followed.has(0) and followed.has(1)

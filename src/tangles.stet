@@ -1,0 +1,86 @@
+// Finds the passages in which two books can't be lined up place by place.
+//
+// A skip leaves no mark, so where words repeat, nobody can see which of them were left out. These
+// books both read "holy holy", and a scribe who put them together would be using the original:
+//
+//     holy holy  -
+//     holy  -   holy
+//
+// Such a passage, in which each book has a place that the other skipped, is a tangle.
+import ./scribes { Reading }
+
+data Stretch { start: Int, end: Int }
+
+// The pages as a scribe can use them. Each says nothing where it's tangled with those before it.
+pub fn leave_out(pages: [List<Reading>]) -> List<List<Reading>> {
+  require pages.size > 0
+  claim result.size == pages.size
+  claim every book, page in result {
+    page.size == pages[book].size
+      and every place, reading in page { reading == :skipped or reading == pages[book][place] }
+  }
+
+  var usable = List<List<Reading>>(), combined = copy pages[0]
+  for page in pages {
+    var kept = copy page
+    for tangle in tangles_between(combined, page) {
+      for place in tangle.start..tangle.end { kept[place] = :skipped }
+    }
+
+    for place, reading in kept {
+      if combined[place] == :skipped { combined[place] = reading }
+    }
+
+    usable.push(kept)
+  }
+
+  usable
+}
+
+fn tangles_between(a: [Reading], b: [Reading]) -> List<Stretch> {
+  var tangles = List<Stretch>(), start = 0
+  while start < a.size {
+    if shows(a[start]) == shows(b[start]) {
+      start += 1
+      continue
+    }
+
+    end = start + places_out_of_step(a[start..], b[start..])
+    (in_a, in_b) = (a[start..end], b[start..end])
+    if has_more(in_a, in_b) and has_more(in_b, in_a) { tangles.push(Stretch { start, end }) }
+    start = end
+  }
+
+  tangles
+}
+
+// Reads on from a place that only one book has, until it's safe to line them up again. That takes a
+// place that both have. If they've read the same so far, they also have to have read equally far,
+// or else the one that's behind may yet turn out to lack the same words.
+fn places_out_of_step(a: [Reading], b: [Reading]) -> Int {
+  var read_in_a = List<Reading>(), read_in_b = List<Reading>(), alike = 0
+  for place in 0..a.size {
+    if shows(a[place]) { read_in_a.push(a[place]) }
+    if shows(b[place]) { read_in_b.push(b[place]) }
+    read_in_both = min(read_in_a.size, read_in_b.size)
+    if alike < read_in_both and could_be_same(read_in_a[alike], read_in_b[alike]) { alike += 1 }
+
+    is_settled = alike < read_in_both or read_in_a.size == read_in_b.size
+    if is_settled and shows(a[place]) and shows(b[place]) { return place }
+  }
+
+  a.size
+}
+
+fn shows(reading: Reading) -> Bool { reading != :skipped }
+
+fn could_be_same(a: Reading, b: Reading) -> Bool { a == :hole or b == :hole or a.agrees_with(b) }
+
+// Whether the first has a place that the second skipped.
+fn has_more(a: [Reading], b: [Reading]) -> Bool {
+  for place, reading in a {
+    if shows(reading) and not shows(b[place]) { return true }
+  }
+
+  false
+}
