@@ -4,6 +4,7 @@ import ./library { BookId, Library }
 import ./narration
 import ./scribes { Reading }
 import ./shelfmarks { of_book, of_work }
+import ./tangles
 
 const hole_mark = "___"
 
@@ -34,8 +35,9 @@ pub fn work(game: Library, index: Int) -> List<Text> {
 fn interlinear(names: [Text], pages: [List<Reading>]) -> List<Text> {
   margin = aligned(names + [""]).map(name => name + " ")
   var lines = List<Text>(), rows = copy margin
+  lined_up = tangles.line_up(pages)
   for place in 0..pages[0].size {
-    readings = pages.map(page => page[place])
+    readings = lined_up.map(page => page[place])
     if readings.all(reading => reading == :skipped) { continue }
 
     column = aligned(readings.map(reading => shown(reading)) + [disagreement_mark(readings)])

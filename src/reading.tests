@@ -8,6 +8,26 @@ test "books are lined up, and a place that all of them skip leaves no trace" {
     == ["A9   The goat fears frost.", "A10  the boat       ___", "         ^"]
 }
 
+test "books that read the same are shown the same, wherever their scribes skipped" (seed: Int) {
+  var rng = random.new(seed)
+  marks = [Reading.word("holy"), :word("holy"), :word("Lord"), :hole]
+  passage = List.filled_by(rng.between(1, 12), _ => marks[rng.below(marks.size)])
+  pages = List.filled_by(3, _ => {
+    var page = copy passage
+    for _ in 0..4 { page.insert(rng.between(0, page.size), :skipped) }
+    page
+  })
+
+  names: List<Text> = ["A1", "A2", "A3"]
+  expect interlinear(names, pages) == interlinear(names, List.filled(3, passage))
+}
+
+test "books whose skips overlap, and that read differently, keep their own words" {
+  first: List<Reading> = [:word("a"), :skipped, :skipped, :word("d"), :word("e")]
+  second: List<Reading> = [:word("a"), :word("b"), :skipped, :skipped, :word("e")]
+  expect interlinear(["A1", "A2"], [first, second]) == ["A1  a   d e", "A2  a b   e", ""]
+}
+
 test "a long work is broken to fit the page, and loses no word" {
   page = List.filled(100, Reading.word("amen"))
   lines = interlinear(["A1", "A2"], [page, page])

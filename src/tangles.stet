@@ -37,6 +37,37 @@ pub fn leave_out(pages: [List<Reading>]) -> List<List<Reading>> {
   usable
 }
 
+// The pages as a reader would set them out. Where one is tangled with an earlier page that reads
+// the same, its words go below that page's.
+pub fn line_up(pages: [List<Reading>]) -> List<List<Reading>> {
+  var lined_up = List<List<Reading>>()
+  for page in pages {
+    var moved = copy page
+    for earlier in lined_up {
+      for tangle in tangles_between(earlier, moved) {
+        move_below(earlier[tangle.start..tangle.end], edit moved[tangle.start..tangle.end])
+      }
+    }
+
+    lined_up.push(moved)
+  }
+
+  lined_up
+}
+
+// Does nothing unless the two read the same.
+fn move_below(model: [Reading], edit passage: [Reading]) {
+  marks = passage.filter(reading => shows(reading))
+  places = List.filled_by(model.size, place => place).filter(place => shows(model[place]))
+  if marks.size != places.size { return }
+  for at, mark in marks {
+    if mark != model[places[at]] and not mark.agrees_with(model[places[at]]) { return }
+  }
+
+  for edit reading in passage { reading = :skipped }
+  for at, mark in marks { passage[places[at]] = mark }
+}
+
 fn tangles_between(a: [Reading], b: [Reading]) -> List<Stretch> {
   var tangles = List<Stretch>(), start = 0
   while start < a.size {
