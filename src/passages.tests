@@ -18,3 +18,12 @@ test "a file from another system reads the same" {
 test "a passage can't send escapes to the terminal" {
   expect outline("a\u{1b}[2J") == ["a\u{fffd}[2J: a\u{fffd}[2J"]
 }
+
+test "Hebrew with direction marks keeps its title, its words and its blank lines" {
+  expect outline("\u{200f}# תהילים\nלא אחסר.\u{200f}\n\u{200f}\n\u{202b}בנאות דשא\u{202c}\n")
+    == ["תהילים: לא|אחסר.", "בנאות דשא: בנאות|דשא"]
+}
+
+test "files that were joined together keep their titles, despite their byte-order marks" {
+  expect outline("\u{feff}# One\nalpha\n\u{feff}# Two\nbeta\n") == ["One: alpha", "Two: beta"]
+}
