@@ -1,3 +1,5 @@
+import random
+
 fn outline(text: Str) -> List<Text> {
   parse(text).map(passage => "{passage.title}: {passage.words.join("|")}")
 }
@@ -26,4 +28,25 @@ test "Hebrew with direction marks keeps its title, its words and its blank lines
 
 test "files that were joined together keep their titles, despite their byte-order marks" {
   expect outline("\u{feff}# One\nalpha\n\u{feff}# Two\nbeta\n") == ["One: alpha", "Two: beta"]
+}
+
+const invisible_marks = "\u{feff}\u{200b}\u{2060}\u{61c}\u{200e}\u{200f}\u{202a}\u{202b}\u{202c}"
+  + "\u{202d}\u{202e}\u{2066}\u{2067}\u{2068}\u{2069}"
+
+test "a text reads the same with invisible marks anywhere in it" (seed: Int) {
+  var rng = random.new(seed), plain = "", marked = ""
+  pieces: List<Text> = ["#", " ", "\n", "\n\n# ", "amen", "אמן", "."]
+  marks = invisible_marks.char_list()
+  for _ in 0..20 {
+    piece = pieces[rng.below(pieces.size)]
+    plain.add(piece)
+    marked.add(piece)
+    if rng.chance(0.3) { marked.push_char(marks[rng.below(marks.size)]) }
+  }
+
+  expect parse(marked) == parse(plain)
+}
+
+test "the joiners that are part of a word's spelling are kept" {
+  expect parse("می\u{200c}خواهم क्\u{200d}ष")[0].words == ["می\u{200c}خواهم", "क्\u{200d}ष"]
 }
