@@ -12,7 +12,7 @@ pub data Passage { title: Text, words: Words }
 pub fn parse(text: Str) -> List<Passage> {
   var passages = List<Passage>(), words = List<Text>()
   var title: Text? = none
-  for line in text.trim_prefix("\u{feff}").lines() + [""] {
+  for line in without_invisible_marks(text).lines() + [""] {
     line_words = unicode.words(line).map(word => printf.replace_control_chars(word))
     is_title = line_words.size > 1 and line_words[0] == "#"
     if (is_title or line_words.is_empty()) and not words.is_empty() {
@@ -24,6 +24,25 @@ pub fn parse(text: Str) -> List<Passage> {
   }
 
   passages
+}
+
+fn without_invisible_marks(text: Str) -> Text {
+  var visible = ""
+  for c in text.chars {
+    if not is_invisible_mark(c) { visible.push_char(c) }
+  }
+
+  visible
+}
+
+// Editors and web pages leave these in a text, and they're no part of any word's spelling.
+table is_invisible_mark(c: Char) -> Bool {
+  '\u{feff}'                            => true  // the byte-order mark
+  '\u{200b}' or '\u{2060}'              => true  // where a line may break, or may not
+  '\u{61c}' or '\u{200e}' or '\u{200f}' => true  // direction marks
+  '\u{202a}'..='\u{202e}'               => true  // direction embeddings and overrides
+  '\u{2066}'..='\u{2069}'               => true  // direction isolates
+  else                                  => false
 }
 
 // An untitled work is known by its first words, as medieval books were.
