@@ -43,6 +43,13 @@ test "a word is swapped for a similar one, and keeps its capital and punctuation
   expect copies_of("père mère") == ["mère mère", "père mère", "père père"]
 }
 
+test "a word isn't swapped for one that its capital makes the same" {
+  var rng = random.new(1)
+  (word, neighbor) = each(("Işık", "ışık"), ("Some", "ſome"))
+  page = page_of("{word} {neighbor}")
+  for _ in 0..600 { expect Hand.learned.copy_out(page, edit rng)[0] is none }
+}
+
 test "a copyist guesses a lone hole from the page, and leaves a longer one" {
   expect copies_of("the abbot a b c d e f g h the _").all(text => text.ends_with("the abbot"))
   expect copies_of("the abbot a b c d e f g h the _ _").all(text => text.ends_with("the _ _"))
