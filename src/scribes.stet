@@ -50,6 +50,13 @@ fn near(marks: [Mark], at: Int) -> [Mark] {
 pub fn Hand.copy_out(self, page: [Reading], edit rng: Rng) -> List<Change?> {
   claim result.size == page.size
 
+  // He's never blamed for misreading a word that he got right.
+  claim every place, change in result {
+    if change is some(:swap(written)) {
+      page[place] is :word(word) and not words.are_same(word, written)
+    }
+  }
+
   marks = marks_on(page)
   var changes = List<Change?>.filled(page.size, none), at = 0
   while at < marks.size {
