@@ -85,8 +85,13 @@ fn next_repeat(marks: [Mark], at: Int) -> Int? {
 }
 
 fn misread(word: Str, nearby: [Mark], edit rng: Rng) -> Change? {
+  claim if result is some(:swap(written)) { not words.are_same(word, written) }
+
+  // Two letters can have the same capital, as i and ı do.
   candidates = words.lookalikes(words.bare(word), nearby.filter_map(mark => mark.bare_word))
-  :swap(words.dressed_like(word, try rng.choice(candidates)))
+    .map(lookalike => words.dressed_like(word, lookalike))
+    .filter(written => not words.are_same(word, written))
+  :swap(try rng.choice(candidates))
 }
 
 // A copyist guesses at one missing word, but leaves a space for a longer hole.
