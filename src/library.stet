@@ -52,6 +52,10 @@ const scribe_names: List<Text> = [
 ]
 
 pub fn Library.new(originals: [Passage], take rng: Rng) -> Library uses nothing {
+  // The author's words, in every family's claims, are those of the passages that were given.
+  claim result.families.size == originals.size
+  claim every work, family in result.families { family.original == originals[work].words }
+
   families = originals.map(passage => Family(passage))
   volumes = Map.of(range_of(families.size), work => {
     (BookId { work, number: 0 }, Volume { wear: rng.between(10, 45), place: :shelf })
