@@ -183,6 +183,11 @@ test "a hole doesn't make a shared omission look like two" {
   expect collated(:learned, ["ho - _ ho ho end", "ho ho ho ho - end"]) == [0, 0, 0, 0, 0, 0]
 }
 
+test "a charred page is filled from a book that has skips of its own there" {
+  expect corrected([page_of("a - _ _ _ _ _ _"), page_of("a b c d e f - h")])
+    == page_of("a b c d e f _ h")
+}
+
 test "a hasty scribe overlooks some differences" {
   followed = collated(:hasty, ["goat ".repeat(50), "boat ".repeat(50)])
   expect followed.has(0) and followed.has(1)

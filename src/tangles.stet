@@ -61,7 +61,7 @@ fn move_below(model: [Reading], edit passage: [Reading]) {
   places = List.filled_by(model.size, place => place).filter(place => shows(model[place]))
   if marks.size != places.size { return }
   for at, mark in marks {
-    if mark != model[places[at]] and not mark.agrees_with(model[places[at]]) { return }
+    if not are_alike(mark, model[places[at]]) { return }
   }
 
   for edit reading in passage { reading = :skipped }
@@ -89,12 +89,22 @@ fn tangles_between(a: [Reading], b: [Reading]) -> List<Stretch> {
 // place that both have. If they've read the same so far, they also have to have read equally far,
 // or else the one that's behind may yet turn out to lack the same words.
 fn places_out_of_step(a: [Reading], b: [Reading]) -> Int {
-  var read_in_a = List<Reading>(), read_in_b = List<Reading>(), alike = 0
+  var read_in_a = List<Reading>(), read_in_b = List<Reading>()
+  var alike = 0, has_passed_hole = false
   for place in 0..a.size {
     if shows(a[place]) { read_in_a.push(a[place]) }
     if shows(b[place]) { read_in_b.push(b[place]) }
     read_in_both = min(read_in_a.size, read_in_b.size)
-    if alike < read_in_both and could_be_same(read_in_a[alike], read_in_b[alike]) { alike += 1 }
+    if alike < read_in_both {
+      (from_a, from_b) = (read_in_a[alike], read_in_b[alike])
+      if are_alike(from_a, from_b) {
+        alike += 1
+      } else if (from_a == :hole or from_b == :hole) and not has_passed_hole {
+        // One hole may hide the same word. If they all could, a charred page would be one tangle.
+        has_passed_hole = true
+        alike += 1
+      }
+    }
 
     is_settled = alike < read_in_both or read_in_a.size == read_in_b.size
     if is_settled and shows(a[place]) and shows(b[place]) { return place }
@@ -105,7 +115,7 @@ fn places_out_of_step(a: [Reading], b: [Reading]) -> Int {
 
 fn shows(reading: Reading) -> Bool { reading != :skipped }
 
-fn could_be_same(a: Reading, b: Reading) -> Bool { a == :hole or b == :hole or a.agrees_with(b) }
+fn are_alike(a: Reading, b: Reading) -> Bool { a == b or a.agrees_with(b) }
 
 // Whether the first has a place that the second skipped.
 fn has_more(a: [Reading], b: [Reading]) -> Bool {
