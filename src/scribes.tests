@@ -206,3 +206,10 @@ test "mending borrows the phrase that fits best, or else any word on the page" (
   expect mended("alpha _", seed) == "alpha alpha"
   expect mended("_ _", seed) == "_ _"
 }
+
+test "a mender can't tell where earlier scribes skipped" (tokens: List<Token>, seed: Int) {
+  var rng = random.new(seed), same_rng = random.new(seed)
+  page = page_from(tokens)
+  closed_up = page.filter(reading => reading != :skipped)
+  expect changed(page, mend(page, edit rng)) == changed(closed_up, mend(closed_up, edit same_rng))
+}
