@@ -7,9 +7,22 @@
 - **May the player see the original?** The library starts with the author's own book of each work,
   which can be read like any other, and decays like any other. The original itself is printed only
   at the end.
-- **How does a scribe line up the books that he compares?** He always finds the same passage in
-  each, so books are compared place by place. Scribes drop and change words, but never add or
-  reorder them.
+- **How does a scribe line up the books that he compares?** He finds the same passage in each, and
+  compares them place by place, except where their skips overlap or could be the same skip. That's
+  still more than the pages alone would tell him. If each book drops one of four `holy`s, and one
+  also misreads another as `holey`, he may take them for different skips, and restore all four.
+  Lining up by the words alone would end that, but scribes could then add and reorder words, which
+  now they never do.
+- **Should a library of one passage be able to copy it at once?** There's parchment for half of the
+  library at first, so the opening's suggested `copy A1` is refused for about five decades.
+- **Should an order that names no scribe fall back on a hasty one?** It goes to the free scribe who
+  suits it best, and is refused if only a hasty one could afford the copy. So are the steward's.
+- **Should a loan that outlasts the game be risky?** A book that's on loan at the end survives, so
+  one that's sent to Toledo after 1200 is safe from everything but age.
+- **Which texts have to play well?** Words are separated by spaces, so a line of Chinese is one
+  word, and overflows the ending's columns. Only `# ` begins a title, so `## Psalm 1` is text, and
+  a title with no passage below it is dropped. A lone CR doesn't end a line. A text's own `*so*`,
+  `___` or `[...]` looks like the game's marks. `LORD` is misread as `Lard`, which gives it away.
 
 ## Rules that must always hold
 1. A scribe works only from the books at hand, and never from the hidden original.
@@ -25,18 +38,20 @@
   copy can't be used until the next.
 - At home, a book falls apart within 20 decades, and sooner for each use and mishap. Repairs restore
   its words, but don't lengthen its life. There are no fires before 860.
-- An order that names no scribe goes to the free one who suits it best, even if only a hasty one
-  could afford the copy. Scribes serve for 30 to 60 years.
+- Scribes serve for 30 to 60 years.
 - A copy takes a leaf for every 10 words, or 15 in a hasty hand. A decade brings about a tenth of
   what copying every work would take, so long passages play like short ones. There are always
   three desks, so with very many passages most are lost.
 - A copyist guesses at a single missing word if one on the page fits, and leaves longer holes.
 - A scribe swaps a word for a common English lookalike, or for a nearby word that's one letter away,
-  so other languages get fewer swaps. Words are separated by spaces.
+  so other languages get fewer swaps.
+- Direction marks, byte-order marks and zero-width spaces are dropped from a player's passages.
+- Where two books' skips overlap, touch or could be the same skip, comparing takes nothing from that
+  passage, unless another book in the order has all of it.
 - A mistake that spreads by comparison is still put down to the act that first made it. The tree
   shows which books were corrected from which.
 - Capitals and punctuation don't count toward a true word, and a lucky guess does. Of equally good
-  books the oldest is shown, and a book that's on loan at the end survives.
+  books the oldest is shown.
 - Each house borrows one book at a time, and pays only if the book gets home. A lent book can't be
   read, and can still fall apart from age.
 - The game ends early if every book is lost. `quit` or the end of the input ends it too, and prints

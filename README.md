@@ -41,12 +41,15 @@ have both, and you'll do much better.
 **A scribe works only from the books at hand.**
 - He uses just the books that his order names, and those are on the shelf. The monk of Iona copies
   the book that he was lent, and only if it gets home. Nobody else copies, compares or mends.
-- With the same luck, he writes the same words from pages that read alike, whatever the original
-  and the other books say, and whoever wrote each word.
+- With the same luck, he writes the same words from pages that have the same words, holes and skips
+  at the same places, whatever the original and the other books say, and whoever wrote each word.
+  That a copyist or a mender can't tell where the skips are is only tested. A scribe who compares
+  does use them, to line the books up.
 
 **Every changed word traces to one act.**
 - Every word in every book is the author's own word for that place, or else carries one act of
-  copying or repair. Every skip carries its act, and every hole its mishap.
+  copying or repair. Every skip carries its act, and every hole its mishap. A copyist's misreading
+  always differs from the word that he saw.
 - A new copy differs from its parent only at places that name this copy's scribe, year and book.
   However far a copyist's slip spreads, it names the scribe and year of the book it was made in.
 - Mending changes only holes, and signs each guess. An order changes no book but the one that it
@@ -54,8 +57,10 @@ have both, and you'll do much better.
 - The ending's account of a work covers each changed word, skip and hole of its best book once,
   with that place's own cause. How a cause is worded is only tested.
 
-**Comparing can't undo a shared mistake.** It writes nothing that isn't at the same place in one of
-the books that the order names.
+**Comparing can't undo a mistake that the books share at the same place.** It writes nothing that
+isn't at that place in one of the books that the order names. Where words repeat, skips at different
+places can leave the same text. That comparing leaves those alone is only tested, and NOTES.md gives
+a case that it misses.
 
 **Parchment, scribes and books are spent fairly.**
 - A copy costs the leaves that its work takes in that hand, out of parchment that the library has.
