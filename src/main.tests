@@ -1,5 +1,5 @@
 // These tests run the real main on a simulated machine.
-import server/scenarios { CommandResult, run_command }
+import server/scenarios { CommandResult, run_command, write_file }
 import ./random_play
 
 fn with_tool(scene: fn()) {
@@ -69,4 +69,31 @@ test "seed 3 gives the game that's in the README" with scenarios {
       "Much wisdom is handed down, and some of it is the authors'.",
     ]
   })
+}
+
+// Plays a game with the player's own text, and checks that it prints these lines, in this order.
+fn expect_game(text: Str, seed: Int, orders: Str, lines: [Str]) {
+  write_file("own", text)
+  result = run_command("own --seed {seed}", input: orders)
+  expect result.exit_code == 0
+  expect result.stdout.lines().filter(line => lines.has(line)) == lines
+}
+
+const sanctus = "# Sanctus\nHoly holy holy holy is the Lord\n\nKyrie eleison\n\nAlleluia\n\nAmen\n"
+const two_hasty_copies = "copy A1 by Bede\nnext\ncopy A1 by Bede\nnext\nread A2\nread A3\n"
+
+test "two books that lack a holy don't get it back because one has a holey" with scenarios {
+  with_tool(() => expect_game(sanctus, 7080, two_hasty_copies + "compare A2 A3\nread A2\n", [
+    "A2  Holy holey holy is the Lord",
+    "A3  Holy holy holy is the Lord",
+    "Alcuin finds nothing to correct in A2.",
+    "A2  Holy holey holy is the Lord",
+  ]))
+}
+
+test "a third book that has every holy restores them" with scenarios {
+  with_tool(() => expect_game(sanctus, 7080, two_hasty_copies + "compare A2 A3 A1\nread A2\n", [
+    "Alcuin corrects 2 words in A2.",
+    "A2  Holy holy holy holy is the Lord",
+  ]))
 }
