@@ -153,6 +153,60 @@ test "where the books read the same he changes nothing, and he still corrects wh
   expect corrected(pages) == page_of("just so") + passage + page_of("and then amen")
 }
 
+// The page with some of its words misread, in any way that a copyist could.
+fn with_misreadings(page: [Reading], edit rng: Rng) -> List<Reading> {
+  marks = marks_on(page)
+  page.map(reading => {
+    :word(word) = reading else return reading
+    some(:swap(written)) = misread(word, marks, edit rng) else return reading
+    if rng.chance(0.3) { Reading.word(written) } else { reading }
+  })
+}
+
+const misreadable: List<Text> = ["holy", "holy", "Lord,", "père", "mère", "alleluia"]
+
+test "books that lack the same words don't get them back, whatever one has misread" (seed: Int) {
+  var rng = random.new(seed)
+  passage = List.filled_by(rng.between(1, 12), _ => {
+    Reading.word(misreadable[rng.below(misreadable.size)])
+  })
+
+  (skips, misreader) = (rng.between(1, 8), rng.below(3))
+  pages = List.filled_by(3, book => {
+    copied = if book == misreader { with_misreadings(passage, edit rng) } else { copy passage }
+    (opening, closing) = if book == 0 { ("- so", "and ham") } else { ("just so", "and amen") }
+    page_of(opening) + with_skips(copied, skips, edit rng) + page_of(closing)
+  })
+
+  result = corrected(pages[..each(2, 3)])
+  expect result.size == passage.size + 4
+  expect result.first_items(2) == page_of("just so") and result.last_items(2) == page_of("and amen")
+}
+
+test "an earlier skip of words that look like them doesn't hide a shared omission" {
+  var pages = [
+    page_of("lord - - holy holy holy holy"),
+    page_of("lord holey lord holy holy holy holy"),
+  ]
+  pages[each(0, 1)][each(3..7)] = :word(each("holy", "holey"))
+  for edit page in pages { page[each(4..7)] = :skipped }
+  if each(false, true) { pages.reverse() }
+
+  var rng = random.new(1)
+  for place, followed in Hand.learned.collate(pages, edit rng) {
+    if place >= 3 and pages[0][place] == :skipped { expect followed == 0 }
+  }
+}
+
+test "lookalikes are corrected outside such a passage, and beside a skip that's one book's alone" {
+  expect corrected([
+    page_of("lard ho holy - holey end cat"),
+    page_of("lord ho holy holy - end hat"),
+  ]) == page_of("lord ho holy holey end hat")
+  expect corrected([page_of("holy - holey holy end"), page_of("holy holy holy holy end")])
+    == page_of("holy holy holy holy end")
+}
+
 test "a word is never repeated more often than in the fullest book" (seed: Int) {
   var rng = random.new(seed)
   counts = List.filled_by(rng.between(2, 4), _ => rng.between(1, 8))
