@@ -7,12 +7,6 @@
 - **May the player see the original?** The library starts with the author's own book of each work,
   which can be read like any other, and decays like any other. The original itself is printed only
   at the end.
-- **How does a scribe line up the books that he compares?** He finds the same passage in each, and
-  compares them place by place, except where their skips overlap or could be the same skip. That's
-  still more than the pages alone would tell him. If each book drops one of four `holy`s, and one
-  also misreads another as `holey`, he may take them for different skips, and restore all four.
-  Lining up by the words alone would end that, but scribes could then add and reorder words, which
-  now they never do.
 - **Should a library of one passage be able to copy it at once?** There's parchment for half of the
   library at first, so the opening's suggested `copy A1` is refused for about five decades.
 - **Should an order that names no scribe fall back on a hasty one?** It goes to the free scribe who
@@ -28,7 +22,8 @@
 1. A scribe works only from the books at hand, and never from the hidden original.
 2. Every changed word traces to one act of copying or repair, and every hole to one mishap.
 3. A copy inherits its parent's mistakes: it differs only where its own scribe changed it.
-4. Comparing books that share the same mistake can't restore the true reading.
+4. Comparing books that share the same mistake can't restore the true reading. Books that both left
+   out the same words don't get them back just because one has also misread a word there.
 5. Nobody spends parchment that the library doesn't have, and a refused order costs nothing.
 6. The ending shows a book that really survived, and no survivor is closer to the original.
 7. The same seed, passages and orders give the same game, however often the player looks at things.
@@ -46,8 +41,10 @@
 - A scribe swaps a word for a common English lookalike, or for a nearby word that's one letter away,
   so other languages get fewer swaps.
 - Direction marks, byte-order marks and zero-width spaces are dropped from a player's passages.
-- Where two books' skips overlap, touch or could be the same skip, comparing takes nothing from that
-  passage, unless another book in the order has all of it.
+- Books are compared place by place, and scribes never add or reorder words.
+- Skips that overlap or touch are treated like skips that could be the same one. Two words count as
+  alike there if they're common lookalikes or one letter apart. Outside such a passage they're
+  corrected like any others, and `read A` never counts them as alike.
 - A mistake that spreads by comparison is still put down to the act that first made it. The tree
   shows which books were corrected from which.
 - Capitals and punctuation don't count toward a true word, and a lucky guess does. Of equally good

@@ -36,6 +36,12 @@ passages, and, if you like, a line such as `# Title` above each.
 The steward saves just under half of the words. Check a new copy against its parent while you still
 have both, and you'll do much better.
 
+Where two books' skips could be the same one, comparing takes nothing from that passage, unless
+another book in the order has all of it. In judging that, a word and one that it could be misread as
+count as alike. But pages can't always tell. A shared omission can still be undone if the passage
+has a wrong guess, more than one hole, or words that repeated misreading has left unalike, or if a
+book has another skip just before it.
+
 ## What's proved
 
 **A scribe works only from the books at hand.**
@@ -59,8 +65,8 @@ have both, and you'll do much better.
 
 **Comparing can't undo a mistake that the books share at the same place.** It writes nothing that
 isn't at that place in one of the books that the order names. Where words repeat, skips at different
-places can leave the same text. That comparing leaves those alone is only tested, and NOTES.md gives
-a case that it misses.
+places can leave the same text. That comparing leaves those alone, even if a word there was misread,
+is only tested, and has the limit that's given above.
 
 **Parchment, scribes and books are spent fairly.**
 - A copy costs the leaves that its work takes in that hand, out of parchment that the library has.

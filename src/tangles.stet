@@ -6,8 +6,10 @@
 //     holy holy  -
 //     holy  -   holy
 //
-// Such a passage, in which each book has a place that the other skipped, is a tangle.
+// Such a passage, in which each book has a place that the other skipped, is a tangle. It's still
+// one if a book has "holey" for a "holy", so a scribe who compares allows for misreadings.
 import ./scribes { Reading }
+import ./words
 
 data Stretch { start: Int, end: Int }
 
@@ -23,7 +25,7 @@ pub fn leave_out(pages: [List<Reading>]) -> List<List<Reading>> {
   var usable = List<List<Reading>>(), combined = copy pages[0]
   for page in pages {
     var kept = copy page
-    for tangle in tangles_between(combined, page) {
+    for tangle in tangles_between(combined, page, allows_misreadings: true) {
       for place in tangle.start..tangle.end { kept[place] = :skipped }
     }
 
@@ -44,7 +46,7 @@ pub fn line_up(pages: [List<Reading>]) -> List<List<Reading>> {
   for page in pages {
     var moved = copy page
     for earlier in lined_up {
-      for tangle in tangles_between(earlier, moved) {
+      for tangle in tangles_between(earlier, moved, allows_misreadings: false) {
         move_below(earlier[tangle.start..tangle.end], edit moved[tangle.start..tangle.end])
       }
     }
@@ -68,7 +70,7 @@ fn move_below(model: [Reading], edit passage: [Reading]) {
   for at, mark in marks { passage[places[at]] = mark }
 }
 
-fn tangles_between(a: [Reading], b: [Reading]) -> List<Stretch> {
+fn tangles_between(a: [Reading], b: [Reading], allows_misreadings: Bool) -> List<Stretch> {
   var tangles = List<Stretch>(), start = 0
   while start < a.size {
     if shows(a[start]) == shows(b[start]) {
@@ -76,21 +78,29 @@ fn tangles_between(a: [Reading], b: [Reading]) -> List<Stretch> {
       continue
     }
 
-    end = start + places_out_of_step(a[start..], b[start..])
+    parting = read_on(a[start..], b[start..], allows_misreadings)
+    end = start + parting.places
     (in_a, in_b) = (a[start..end], b[start..end])
     if has_more(in_a, in_b) and has_more(in_b, in_a) { tangles.push(Stretch { start, end }) }
-    start = end
+
+    // The last skip that he passed may be the same as one further on, so he starts again from it.
+    last = if parting.may_have_misled { last_skip(in_a, in_b) } else { 0 }
+    start = if last > 0 { start + last } else { end }
   }
 
   tangles
 }
 
+// How long two books are out of step. Lookalikes may have misled the reader if he met some, and the
+// books then turned out to differ.
+data Parting { places: Int, may_have_misled: Bool }
+
 // Reads on from a place that only one book has, until it's safe to line them up again. That takes a
 // place that both have. If they've read the same so far, they also have to have read equally far,
 // or else the one that's behind may yet turn out to lack the same words.
-fn places_out_of_step(a: [Reading], b: [Reading]) -> Int {
+fn read_on(a: [Reading], b: [Reading], allows_misreadings: Bool) -> Parting {
   var read_in_a = List<Reading>(), read_in_b = List<Reading>()
-  var alike = 0, has_passed_hole = false
+  var alike = 0, has_passed_hole = false, has_met_lookalikes = false
   for place in 0..a.size {
     if shows(a[place]) { read_in_a.push(a[place]) }
     if shows(b[place]) { read_in_b.push(b[place]) }
@@ -99,6 +109,9 @@ fn places_out_of_step(a: [Reading], b: [Reading]) -> Int {
       (from_a, from_b) = (read_in_a[alike], read_in_b[alike])
       if are_alike(from_a, from_b) {
         alike += 1
+      } else if allows_misreadings and look_alike(from_a, from_b) {
+        has_met_lookalikes = true
+        alike += 1
       } else if (from_a == :hole or from_b == :hole) and not has_passed_hole {
         // One hole may hide the same word. If they all could, a charred page would be one tangle.
         has_passed_hole = true
@@ -106,16 +119,35 @@ fn places_out_of_step(a: [Reading], b: [Reading]) -> Int {
       }
     }
 
-    is_settled = alike < read_in_both or read_in_a.size == read_in_b.size
-    if is_settled and shows(a[place]) and shows(b[place]) { return place }
+    is_level = read_in_a.size == read_in_b.size
+    if (is_level or alike < read_in_both) and shows(a[place]) and shows(b[place]) {
+      return Parting { places: place, may_have_misled: has_met_lookalikes and not is_level }
+    }
+
+    if allows_misreadings and look_alike(a[place], b[place]) { has_met_lookalikes = true }
   }
 
-  a.size
+  Parting { places: a.size, may_have_misled: false }
+}
+
+// Where the books last part, after a place that both have. It's 0 if they only part at the start.
+fn last_skip(a: [Reading], b: [Reading]) -> Int {
+  var last = 0, after_shared = 0
+  for place, reading in a {
+    if shows(reading) and shows(b[place]) { after_shared = place + 1 }
+    if shows(reading) != shows(b[place]) { last = after_shared }
+  }
+
+  last
 }
 
 fn shows(reading: Reading) -> Bool { reading != :skipped }
 
 fn are_alike(a: Reading, b: Reading) -> Bool { a == b or a.agrees_with(b) }
+
+fn look_alike(a: Reading, b: Reading) -> Bool {
+  a != b and a is :word(word) and b is :word(other) and words.look_alike(word, other)
+}
 
 // Whether the first has a place that the second skipped.
 fn has_more(a: [Reading], b: [Reading]) -> Bool {

@@ -79,6 +79,9 @@ pub fn lookalikes(word: Str, nearby: [Text]) -> List<Text> {
   found
 }
 
+// Whether one of two words that stand near each other could be misread as the other.
+pub fn look_alike(a: Str, b: Str) -> Bool { lookalikes(bare(a), [bare(b)]).has(bare(b)) }
+
 fn are_one_letter_apart(a: Str, b: Str) -> Bool {
   left = a.char_list()
   right = b.char_list()

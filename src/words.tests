@@ -12,6 +12,9 @@ expect lookalikes("friend", []) == ["fiend"]
 expect lookalikes("mère", ["père", "mère", "mères", "mre", "erèm", "mer"])
   == ["père", "mères", "mre"]
 
+expect look_alike("Holy", "hairy,") and look_alike("mère", "Père")
+expect not look_alike("holy", "Holy") and not look_alike("holy", "lord")
+
 test "a word is never its own lookalike" (word: Text, nearby: List<Text>) {
   expect not lookalikes(word, nearby + [word]).has(word)
 }
