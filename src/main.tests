@@ -97,3 +97,23 @@ test "a third book that has every holy restores them" with scenarios {
     "A2  Holy holy holy holy is the Lord",
   ]))
 }
+
+const aeneid = "# Aeneid\nArma virumque cano, Troiae qui primus ab oris Italiam fato profugus "
+  + "Laviniaque venit litora.\n"
+
+test "a library of one poem can copy it at once" with scenarios {
+  with_tool(() => expect_game(aeneid, 1, "copy A1\n", [
+    "=== The year 800, with 2 leaves of parchment ===",
+    "Odo copies A1 onto 2 leaves. The new book is A2.",
+  ]))
+}
+
+test "a work that's most of the library can be copied at once, with nothing to spare"
+    with scenarios {
+  text = "Amen\n\n{aeneid}Multa quoque bello passus, dum conderet urbem inferretque deos Latio.\n"
+  with_tool(() => expect_game(text, 1, "copy B1\ncopy A1\n", [
+    "=== The year 800, with 3 leaves of parchment ===",
+    "Odo copies B1 onto 3 leaves. The new book is B2.",
+    "There's too little parchment. Bede would need 1 leaf.",
+  ]))
+}
