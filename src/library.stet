@@ -56,6 +56,11 @@ pub fn Library.new(originals: [Passage], take rng: Rng) -> Library uses nothing 
   claim result.families.size == originals.size
   claim every work, family in result.families { family.original == originals[work].words }
 
+  // Any scribe can copy any one work as the first order, since `give` carries out a fair one.
+  claim every work in 0..originals.size {
+    every desk in result.desks { result.is_fair(:copying(BookId { work, number: 0 }), desk) }
+  }
+
   families = originals.map(passage => Family(passage))
   volumes = Map.of(range_of(families.size), work => {
     (BookId { work, number: 0 }, Volume { wear: rng.between(10, 45), place: :shelf })
