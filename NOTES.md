@@ -7,8 +7,6 @@
 - **May the player see the original?** The library starts with the author's own book of each work,
   which can be read like any other, and decays like any other. The original itself is printed only
   at the end.
-- **Should a library of one passage be able to copy it at once?** There's parchment for half of the
-  library at first, so the opening's suggested `copy A1` is refused for about five decades.
 - **Should an order that names no scribe fall back on a hasty one?** It goes to the free scribe who
   suits it best, and is refused if only a hasty one could afford the copy. So are the steward's.
 - **Should a loan that outlasts the game be risky?** A book that's on loan at the end survives, so
@@ -27,6 +25,7 @@
 5. Nobody spends parchment that the library doesn't have, and a refused order costs nothing.
 6. The ending shows a book that really survived, and no survivor is closer to the original.
 7. The same seed, passages and orders give the same game, however often the player looks at things.
+8. In 800, any one work can be copied by any scribe as the first order.
 
 ## Other rules that a player would notice
 - An order is carried out at once, and can't be undone. A book serves one job in a decade, and a new
@@ -34,6 +33,8 @@
 - At home, a book falls apart within 20 decades, and sooner for each use and mishap. Repairs restore
   its words, but don't lengthen its life. There are no fires before 860.
 - Scribes serve for 30 to 60 years.
+- The library starts with parchment for half of its works, but never less than a steady scribe needs
+  to copy the longest once.
 - A copy takes a leaf for every 10 words, or 15 in a hasty hand. A decade brings about a tenth of
   what copying every work would take, so long passages play like short ones. There are always
   three desks, so with very many passages most are lost.

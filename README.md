@@ -74,6 +74,7 @@ is only tested, and has the limit that's given above.
 - An order that names a free scribe is carried out if its books suit the job and there's parchment
   for it. One that names nobody is, if someone's free and every free scribe could do it. Which of
   them gets it is only tested.
+- In 800, any one work can be copied by any scribe as the first order.
 - A job ties up its scribe and its books, and wears those books. Each decade at home adds at least a
   twentieth of the wear that destroys a book. A lost book stays lost.
 - Looking at things changes nothing in the game, not even its luck.

@@ -71,8 +71,19 @@ pub fn Library.new(originals: [Passage], take rng: Rng) -> Library uses nothing 
     Desk { scribe, retires: retirement(first_year, edit rng) }
   })
 
-  // There's enough to copy about half of the works.
-  parchment = leaves_for_all(families).ceil_div(2)
+  // There's enough to copy about half of the works, and always enough for the longest.
+  longest = families.map(family => leaves_to_copy(family, :steady)).max() else 0
+  parchment = max(leaves_for_all(families).ceil_div(2), longest)
+  prove every desk in desks { not desk.is_busy }
+  prove every _, volume in volumes { volume.place == :shelf }
+  prove every work in 0..families.size { volumes.has(BookId { work, number: 0 }) }
+  prove every family in families { leaves_to_copy(family, :steady) <= longest }
+  prove every family in families {
+    every hand: Hand {
+      family.original.size.ceil_div(hand.words_per_leaf) <= longest
+    }
+  }
+
   Library { families, volumes, desks, parchment, scribes_hired: desks.size, rng }
 }
 

@@ -23,6 +23,12 @@ test "a copy takes parchment and a scribe, and the best copyist goes first" {
   expect library.assign(:copying(c1)) fails :short_of_parchment("Alcuin", 3)
 }
 
+test "the first parchment covers half of the works or the longest, whichever takes more" {
+  (lengths, leaves) = each(([31, 1, 1], 4), ([1, 1, 31], 4), ([20, 20, 20], 3), ([20, 20, 30], 4))
+  text = lengths.map(length => "amen ".repeat(length)).join("\n\n")
+  expect Library(passages.parse(text), random.new(1)).parchment == leaves
+}
+
 test "a scribe does one job in a decade" {
   var library = small_library()
   library.parchment = 100
