@@ -117,3 +117,15 @@ test "a work that's most of the library can be copied at once, with nothing to s
     "There's too little parchment. Bede would need 1 leaf.",
   ]))
 }
+
+test "a Markdown heading of any level is a title, and isn't copied or scored" with scenarios {
+  text = "# Psalms\n\n## Psalm 1\nBlessed is the man\n\n###### Psalm 2\n\n"
+    + "Why do the heathen rage\n##selah\n####### seven\n##\n"
+  with_tool(() => expect_game(text, 1, "read A\nread B\n", [
+    "A  Psalm 1  1 leaf  A1 sound",
+    "B  Psalm 2  1 leaf  B1 sound",
+    "A1  Blessed is the man",
+    "B1  Why do the heathen rage ##selah ####### seven ##",
+    "Works surviving: 2 of 2. True words: 13 of 13 (100%).",
+  ]))
+}
