@@ -9,6 +9,18 @@ test "blank lines and titles separate passages" {
     == ["One two three: One|two|three|four.", "A Title: Five!", "Next: six"]
 }
 
+test "one to six signs before other words make a title, and any other signs are text" {
+  count = each(1..=8)
+  (before, after) = each(("", " Psalm"), ("  ", "\tPsalm"), ("", ""), ("", "Psalm 1"), ("a ", " b"))
+  line = "{before}{"#".repeat(count)}{after}"
+  if count <= 6 and after.trim() == "Psalm" {
+    expect outline("amen\n{line}{each("\n", "\n\n")}selah") == ["amen: amen", "Psalm: selah"]
+    expect outline("### Book\n{line}\nselah") == ["Psalm: selah"]
+  } else {
+    expect outline("# T\n{line}\nselah") == ["T: {line.words().list().join("|")}|selah"]
+  }
+}
+
 test "text with no words has no passages" {
   expect outline(each("", " \n\t\n", "# Only a title\n", "\u{feff}\n")).is_empty()
 }
