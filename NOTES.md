@@ -12,8 +12,7 @@
 - **Should a loan that outlasts the game be risky?** A book that's on loan at the end survives, so
   one that's sent to Toledo after 1200 is safe from everything but age.
 - **Which texts have to play well?** Words are separated by spaces, so a line of Chinese is one
-  word, and overflows the ending's columns. Only `# ` begins a title, so `## Psalm 1` is text, and
-  a title with no passage below it is dropped. A lone CR doesn't end a line. A text's own `*so*`,
+  word, and overflows the ending's columns. A lone CR doesn't end a line. A text's own `*so*`,
   `___` or `[...]` looks like the game's marks. `LORD` is misread as `Lard`, which gives it away.
 
 ## Rules that must always hold
@@ -41,6 +40,8 @@
 - A copyist guesses at a single missing word if one on the page fits, and leaves longer holes.
 - A scribe swaps a word for a common English lookalike, or for a nearby word that's one letter away,
   so other languages get fewer swaps.
+- Seven `#` signs, `##selah` and signs alone on a line are text. Of several titles in a row, the
+  last names the passage, and a title with no passage below it is dropped.
 - Direction marks, byte-order marks and zero-width spaces are dropped from a player's passages.
 - Books are compared place by place, and scribes never add or reorder words.
 - Skips that overlap or touch are treated like skips that could be the same one. Two words count as

@@ -19,7 +19,7 @@ every changed word and the family tree of its books:
     echo 'auto 50' | tmp/main --seed 3    # watch the steward play the game above
 
 For your own texts, name a UTF-8 file, as in `tmp/main psalms.txt`. Put a blank line between
-passages, and, if you like, a line such as `# Title` above each.
+passages, and, if you like, a line such as `# Title` above each, with one to six `#` signs.
 
 | Type | To |
 |-|-|

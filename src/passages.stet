@@ -7,14 +7,14 @@ pub type Words = List<Text> where it.size > 0
 // A text as its author wrote it. Each word carries its own capitals and punctuation.
 pub data Passage { title: Text, words: Words }
 
-// Reads passages that are separated by blank lines. A line that starts with "# " is a title, and
-// also begins a new passage.
+// Reads passages that are separated by blank lines. A line of one to six # signs and then other
+// words is a title, and also begins a new passage.
 pub fn parse(text: Str) -> List<Passage> {
   var passages = List<Passage>(), words = List<Text>()
   var title: Text? = none
   for line in without_invisible_marks(text).lines() + [""] {
     line_words = unicode.words(line).map(word => printf.replace_control_chars(word))
-    is_title = line_words.size > 1 and line_words[0] == "#"
+    is_title = line_words.size > 1 and is_title_mark(line_words[0])
     if (is_title or line_words.is_empty()) and not words.is_empty() {
       passages.push(Passage { title: title.take() else opening_words(words), words })
       words = []
@@ -25,6 +25,8 @@ pub fn parse(text: Str) -> List<Passage> {
 
   passages
 }
+
+fn is_title_mark(word: Str) -> Bool { 1 <= word.size <= 6 and word.bytes.all(c => c == '#') }
 
 fn without_invisible_marks(text: Str) -> Text {
   var visible = ""
