@@ -129,3 +129,9 @@ test "a Markdown heading of any level is a title, and isn't copied or scored" wi
     "Works surviving: 2 of 2. True words: 13 of 13 (100%).",
   ]))
 }
+
+test "a word in capitals is misread in capitals" with scenarios {
+  with_tool(() => expect_game("The LORD is my shepherd\n", 6, "copy A1 by Alcuin\nread A2\n", [
+    "A2  The LARD is my shepherd",
+  ]))
+}
