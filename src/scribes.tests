@@ -43,6 +43,35 @@ test "a word is swapped for a similar one, and keeps its capital and punctuation
   expect copies_of("père mère") == ["mère mère", "père mère", "père père"]
 }
 
+test "a misreading is in capitals if the word has two or more, and no small letters" {
+  (word, neighbor, written) = each(
+    ("LORD", "", "LARD"),
+    ("NO", "", "SO"),
+    ("LORD'S", "lard's", "LARD'S"),
+    ("PÈRE", "mère", "MÈRE"),
+    ("БОГ", "бок", "БОК"),
+    ("WEIN", "weiß", "WEISS"),
+    ("MP3", "mp4", "MP4"),
+    ("LORD's", "LARD'S", "Lard's"),
+    ("LoRD", "", "Lard"),
+    ("Lord", "LARD", "Lard"),
+    ("lord", "LARD", "lard"),
+    ("A1", "an", "An"),
+  )
+
+  (opening, closing) = each(("", ""), ("“", ",”"))
+  var rng = random.new(1)
+  tries = List.filled_by(30, _ => {
+    misread("{opening}{word}{closing}", marks_on(page_of(neighbor)), edit rng)
+  })
+
+  expect tries.has(Change.swap("{opening}{written}{closing}"))
+}
+
+test "a guess isn't written in capitals, even from a word that is" {
+  expect mended("LORD _", 1) == "LORD lord" and mended("LORD. _", 1) == "LORD. Lord"
+}
+
 test "a word isn't swapped for one that its capital makes the same" {
   var rng = random.new(1)
   (word, neighbor) = each(("Işık", "ışık"), ("Some", "ſome"))
@@ -163,7 +192,9 @@ fn with_misreadings(page: [Reading], edit rng: Rng) -> List<Reading> {
   })
 }
 
-const misreadable: List<Text> = ["holy", "holy", "Lord,", "père", "mère", "alleluia"]
+const misreadable: List<Text> = [
+  "holy", "holy", "Lord,", "LORD", "père", "mère", "WEIN", "weiß", "alleluia",
+]
 
 test "books that lack the same words don't get them back, whatever one has misread" (seed: Int) {
   var rng = random.new(seed)
