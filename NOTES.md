@@ -13,7 +13,7 @@
   one that's sent to Toledo after 1200 is safe from everything but age.
 - **Which texts have to play well?** Words are separated by spaces, so a line of Chinese is one
   word, and overflows the ending's columns. A lone CR doesn't end a line. A text's own `*so*`,
-  `___` or `[...]` looks like the game's marks. `LORD` is misread as `Lard`, which gives it away.
+  `___` or `[...]` looks like the game's marks.
 
 ## Rules that must always hold
 1. A scribe works only from the books at hand, and never from the hidden original.
@@ -40,6 +40,8 @@
 - A copyist guesses at a single missing word if one on the page fits, and leaves longer holes.
 - A scribe swaps a word for a common English lookalike, or for a nearby word that's one letter away,
   so other languages get fewer swaps.
+- A word with two or more capitals and no small letters is misread in capitals, as `LORD` is for
+  `LARD`. Any other keeps only an opening capital. A guess has one only at the start of a sentence.
 - Seven `#` signs, `##selah` and signs alone on a line are text. Of several titles in a row, the
   last names the passage, and a title with no passage below it is dropped.
 - Direction marks, byte-order marks and zero-width spaces are dropped from a player's passages.

@@ -39,7 +39,7 @@ have both, and you'll do much better.
 Where two books' skips could be the same one, comparing takes nothing from that passage, unless
 another book in the order has all of it. In judging that, a word and one that it could be misread as
 count as alike. But pages can't always tell. A shared omission can still be undone if the passage
-has a wrong guess, more than one hole, or words that repeated misreading has left unalike, or if a
+has a wrong guess, more than one hole, or a word that was misread beyond recognition, or if a
 book has another skip just before it.
 
 ## What's proved

@@ -56,10 +56,15 @@ pub fn ends_sentence(word: Str) -> Bool { parts(word).closing.find_in(sentence_e
 
 const sentence_ends = ascii_set(".!?")
 
-// Gives a bare word the capital and the punctuation of the word that it replaces.
+// Gives a bare word the capitals and the punctuation of the word that it replaces.
 pub fn dressed_like(model: Str, bare_word: Str) -> Text {
   Parts { opening, letters, closing } = parts(model)
-  has_capital = letters.char_list().first() is some(first) and unicode.is_upper(first)
+  chars = letters.char_list()
+  if chars.count(c => unicode.is_upper(c)) >= 2 and not chars.any(c => unicode.is_lower(c)) {
+    return "{opening}{unicode.upper(bare_word)}{closing}"
+  }
+
+  has_capital = chars.first() is some(first) and unicode.is_upper(first)
   "{opening}{if has_capital { capitalized(bare_word) } else { bare_word }}{closing}"
 }
 
@@ -80,7 +85,15 @@ pub fn lookalikes(word: Str, nearby: [Text]) -> List<Text> {
 }
 
 // Whether one of two words that stand near each other could be misread as the other.
-pub fn look_alike(a: Str, b: Str) -> Bool { lookalikes(bare(a), [bare(b)]).has(bare(b)) }
+pub fn look_alike(a: Str, b: Str) -> Bool {
+  others = spellings(b)
+  spellings(a).any(word => lookalikes(word, others).any(lookalike => others.has(lookalike)))
+}
+
+// The bare words that a written one may stand for. In capitals, ß becomes SS.
+fn spellings(word: Str) -> List<Text> {
+  if word.contains("SS") { [bare(word), bare(word.replace("SS", "ß"))] } else { [bare(word)] }
+}
 
 fn are_one_letter_apart(a: Str, b: Str) -> Bool {
   left = a.char_list()

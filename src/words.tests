@@ -13,6 +13,7 @@ expect lookalikes("mère", ["père", "mère", "mères", "mre", "erèm", "mer"])
   == ["père", "mères", "mre"]
 
 expect look_alike("Holy", "hairy,") and look_alike("mère", "Père")
+expect look_alike("WEIN", "WEISS") and look_alike("WEISS", "wein") and not look_alike("let", "less")
 expect not look_alike("holy", "Holy") and not look_alike("holy", "lord")
 
 test "a word is never its own lookalike" (word: Text, nearby: List<Text>) {
