@@ -1,19 +1,7 @@
 # Notes
 
 ## Open questions
-- **What is "the best surviving wording"?** Here it's the one surviving book of each work that has
-  the most of the author's words. It isn't pieced together from several books, since then there
-  would be no reason to compare them.
-- **May the player see the original?** The library starts with the author's own book of each work,
-  which can be read like any other, and decays like any other. The original itself is printed only
-  at the end.
-- **Should an order that names no scribe fall back on a hasty one?** It goes to the free scribe who
-  suits it best, and is refused if only a hasty one could afford the copy. So are the steward's.
-- **Should a loan that outlasts the game be risky?** A book that's on loan at the end survives, so
-  one that's sent to Toledo after 1200 is safe from everything but age.
-- **Which texts have to play well?** Words are separated by spaces, so a line of Chinese is one
-  word, and overflows the ending's columns. A lone CR doesn't end a line. A text's own `*so*`,
-  `___` or `[...]` looks like the game's marks.
+None.
 
 ## Rules that must always hold
 1. A scribe works only from the books at hand, and never from the hidden original.
@@ -27,6 +15,10 @@
 8. In 800, any one work can be copied by any scribe as the first order.
 
 ## Other rules that a player would notice
+- The author's own book of each work can be read like any other, and decays like any other. The
+  original itself is printed only at the end, beside the best single book.
+- An order that names no scribe goes to the free one who suits it best, even if only a hasty one
+  could afford the copy, and is then refused. So are the steward's.
 - An order is carried out at once, and can't be undone. A book serves one job in a decade, and a new
   copy can't be used until the next.
 - At home, a book falls apart within 20 decades, and sooner for each use and mishap. Repairs restore
@@ -40,7 +32,7 @@
 - A copyist guesses at a single missing word if one on the page fits, and leaves longer holes.
 - A scribe swaps a word for a common English lookalike, or for a nearby word that's one letter away,
   so other languages get fewer swaps.
-- A word with two or more capitals and no small letters is misread in capitals, as `LORD` is for
+- A word with two or more capitals and no small letters is misread in capitals, so `LORD` becomes
   `LARD`. Any other keeps only an opening capital. A guess has one only at the start of a sentence.
 - Seven `#` signs, `##selah` and signs alone on a line are text. Of several titles in a row, the
   last names the passage, and a title with no passage below it is dropped.
@@ -54,6 +46,6 @@
 - Capitals and punctuation don't count toward a true word, and a lucky guess does. Of equally good
   books the oldest is shown.
 - Each house borrows one book at a time, and pays only if the book gets home. A lent book can't be
-  read, and can still fall apart from age.
+  read, and can still fall apart from age. One that's on loan at the end survives.
 - The game ends early if every book is lost. `quit` or the end of the input ends it too, and prints
   the ending as things stand. Nothing is saved.
