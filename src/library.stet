@@ -77,7 +77,6 @@ pub fn Library.new(originals: [Passage], take rng: Rng) -> Library uses nothing 
   prove every desk in desks { not desk.is_busy }
   prove every _, volume in volumes { volume.place == :shelf }
   prove every work in 0..families.size { volumes.has(BookId { work, number: 0 }) }
-  prove every family in families { leaves_to_copy(family, :steady) <= longest }
   prove every family in families {
     every hand: Hand {
       family.original.size.ceil_div(hand.words_per_leaf) <= longest
