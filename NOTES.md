@@ -13,6 +13,12 @@ None.
 6. The ending shows a book that really survived, and no survivor is closer to the original.
 7. The same seed, passages and orders give the same game, however often the player looks at things.
 8. In 800, any one work can be copied by any scribe as the first order.
+9. A game with `tend` and `wait` ends exactly as if the player had typed the same orders and passed
+   each decade by hand.
+10. A chore never spends parchment, touches an untended work, or sends away a work's last book at
+    home.
+11. Which chores are ordered, and when `wait` stops, depend only on what the player can see, never
+    on which words are true.
 
 ## Other rules that a player would notice
 - The author's own book of each work can be read like any other, and decays like any other. The
@@ -47,5 +53,11 @@ None.
   books the oldest is shown.
 - Each house borrows one book at a time, and pays only if the book gets home. A lent book can't be
   read, and can still fall apart from age. One that's on loan at the end survives.
+- `tend all` and `tend none` keep their meaning in a library so large that a work is lettered ALL or
+  NONE. Beside other letters, those name the work. The reply to `tend` wraps as the shelf's line does.
+- A new book starts unchecked, even if its parent was checked or it comes from Iona. Mending,
+  lending, serving as a witness, and a mishap that takes no word don't change whether it's checked.
+- `wait` takes no number. It stops after every decade in which a tended work still needs copying, and
+  doesn't stop for a copy that only a hasty scribe could afford.
 - The game ends early if every book is lost. `quit` or the end of the input ends it too, and prints
   the ending as things stand. Nothing is saved.
