@@ -10,6 +10,8 @@ pub type Command =
   | order(Order)
   | next(Decades)
   | auto(Decades)
+  | tend(works: List<Int>)
+  | show_tended
   | read_book(BookId)
   | read_work(Int)
   | tree(Int)
@@ -26,6 +28,10 @@ const fillers: List<Text> = ["with", "against", "and", "to"]
 pub fn parse(line: Str, library: Library) -> Command {
   plain_line = line.lower_ascii().replace(",", " ")
   var words = plain_line.words().list()
+
+  // This comes before looking for a scribe, since BY may be a work's letters.
+  if words is ["tend", ..] { return parse_tend(words[1..], library) }
+
   if words is ["compare" | "lend", ..] { words.retain(word => not fillers.has(word)) }
   size = words.size
   if size > 2 and words[size - 2] == "by" {
@@ -70,6 +76,22 @@ fn parse_task(words: [Str], library: Library) -> Task {
     ["lend", ..] =>
       fail misunderstood("Name a book, and Fulda, Iona or Toledo, as in: lend A1 Iona")
     else => fail misunderstood("Nobody understands that. Type help for the commands.")
+  }
+}
+
+fn parse_tend(names: [Str], library: Library) -> Command {
+  match names {
+    [] => :show_tended
+    ["all"] => :tend(List.filled_by(library.families.size, work => work))
+    ["none"] => :tend([])
+    else => {
+      works = names.filter_map(name => find_work(name, library))
+      if Set.of(works).size < names.size {
+        fail misunderstood("Name each work once, by its letter, as in: tend A C")
+      }
+
+      :tend(works)
+    }
   }
 }
 

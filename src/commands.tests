@@ -21,6 +21,8 @@ expect understood("n") == :next(1) and understood("next 12") == :next(12)
 expect understood("auto") == :auto(1) and understood("auto 50") == :auto(50)
 expect understood("read b") == :read_work(1) and understood("read b1") == :read_book(b1)
 expect understood("tree B") == :tree(1) and reply_to("tree C").starts_with("Name one work")
+expect understood("tend b, A") == :tend([1, 0]) and understood("tend") == :show_tended
+expect understood("tend ALL") == :tend([0, 1]) and understood("tend none") == :tend([])
 
 expect reply_to("copy A2") == "There's no book A2. Books have names such as A1."
 expect reply_to("copy \u{1b}") == "There's no book \u{fffd}. Books have names such as A1."
@@ -37,4 +39,15 @@ test "any line gets a command or a reply" (line: Text) { expect not reply_to(lin
 test "a work whose letters spell a word can be read" {
   library = Library(passages.parse("amen\n\n".repeat(535)), random.new(1))
   expect parse("read TO", library) == :read_work(534)
+}
+
+test "tend takes nothing but works' letters, each once" {
+  names = each("A1", "A a", "A B A", "A C", "all A", "none none", "A and B", "A by Odo", "2")
+  expect reply_to("tend {names}") == "Name each work once, by its letter, as in: tend A C"
+}
+
+test "a work whose letters spell a word can be tended" {
+  library = Library(passages.parse("amen\n\n".repeat(1000)), random.new(1))
+  expect parse("tend ALL BY A", library) == :tend([999, 76, 0])
+  expect parse("tend ALL", library) is :tend(works) and works.size == 1000
 }

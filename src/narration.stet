@@ -57,6 +57,11 @@ table wear_in_words(wear: Size) -> Str {
   else    => "CRUMBLING"
 }
 
+pub fn tended(works: [Int]) -> List<Text> {
+  if works.is_empty() { return ["No work is tended."] }
+  wrap("Tended: {works.map(work => of_work(work)).join(", ")}.")
+}
+
 pub fn receipt(done: Receipt) -> Text {
   match done.outcome {
     :copied(parent, made, used) => {

@@ -25,6 +25,8 @@ const help = """
   Then:
     next, next 3      Let one decade pass, or several.
     auto, auto 3      The same, with orders from a steward who never compares.
+    tend A C          Have spare scribes check these works and lend old books.
+                      Or: tend all, tend none.
     read A1, read A   Read a book, or all of a work's books side by side.
     tree A            See which book was copied from which.
     shelf, help, quit
@@ -32,12 +34,16 @@ const help = """
   Learned ones swap words, but miss nothing when they compare. Use wears a book.
   """
 
-pub type Session { pub readonly game: Library, has_quit: Bool = false }
+pub type Session {
+  pub readonly game: Library,
+  tended: List<Int> = [],  // These are the works that the player named, even if they're lost.
+  has_quit: Bool = false,
+}
 
 pub fn Session.new(take game: Library) -> Session { Session { game } }
 
 pub fn Session.opening(self, seed: Int) -> List<Text> uses nothing {
-  ["THE COPYING ROOM (seed {seed})", "", "{introduction}", "", "{help}"] + narration.shelf(@game)
+  ["THE COPYING ROOM (seed {seed})", "", "{introduction}", "", "{help}"] + @shelf()
 }
 
 pub fn Session.is_over(self) -> Bool { @has_quit or @game.is_over() }
@@ -61,16 +67,30 @@ fn Session.obey(edit self, command: Command) -> List<Text> {
     :order(order) => [narration.receipt(@game.give(order))]
     :next(decades) => @pass(decades, has_steward: false)
     :auto(decades) => @pass(decades, has_steward: true)
+    :tend(works) => {
+      @tended = works
+      narration.tended(@still_tended())
+    }
+    :show_tended => narration.tended(@still_tended())
     :read_book(id) => reading.book(@game, id)
     :read_work(work) => reading.work(@game, work)
     :tree(work) => trees.draw(@game, work, _ => [])
-    :shelf => narration.shelf(@game)
+    :shelf => @shelf()
     :help => [help]
     :quit => {
       @has_quit = true
       []
     }
   }
+}
+
+fn Session.still_tended(self) -> List<Int> {
+  @tended.filter(work => not @game.survivors(work).is_empty())
+}
+
+fn Session.shelf(self) -> List<Text> {
+  works = @still_tended()
+  narration.shelf(@game) + if works.is_empty() { [] } else { narration.tended(works) }
 }
 
 fn Session.pass(edit self, decades: Int, has_steward: Bool) -> List<Text> {
@@ -86,5 +106,5 @@ fn Session.pass(edit self, decades: Int, has_steward: Bool) -> List<Text> {
     if @game.is_over() { return lines }
   }
 
-  lines + narration.shelf(@game)
+  lines + @shelf()
 }

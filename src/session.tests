@@ -3,6 +3,7 @@ import random
 import ./ending
 import ./families { Job }
 import ./library { BookId }
+import ./passages
 import ./random_play { some_book, some_command, start }
 import ./shelfmarks { of_book, of_work }
 
@@ -121,4 +122,38 @@ test "the player reads just what a book at home says, and nothing of any other" 
 
     _ = sitting.reply_to(some_command(sitting.game, edit rng))
   }
+}
+
+test "tend replaces the list, which the shelf shows unless it's empty" {
+  var sitting = start(1).0
+  plain_shelf = sitting.reply_to("shelf")
+  expect sitting.reply_to("tend") == ["No work is tended."]
+  expect sitting.reply_to("tend c, a") == ["Tended: C, A."]
+  expect sitting.reply_to("tend A A") == ["Name each work once, by its letter, as in: tend A C"]
+  expect sitting.reply_to("tend") == ["Tended: C, A."]
+  expect sitting.reply_to("shelf") == plain_shelf + ["Tended: C, A."]
+  expect sitting.reply_to("tend all") == ["Tended: A, B, C, D, E."]
+  expect sitting.reply_to("tend B") == ["Tended: B."]
+  expect sitting.reply_to("tend none") == ["No work is tended."]
+  expect sitting.reply_to("shelf") == plain_shelf
+}
+
+test "a lost work is left off the list" {
+  var sitting = start(1).0
+  for line in ["tend B A", "lend A1 Toledo"] { _ = sitting.reply_to(line) }
+  while not sitting.game.survivors(1).is_empty() { _ = sitting.reply_to("next") }
+  expect sitting.reply_to("shelf").last() == "Tended: A."
+  expect sitting.reply_to(each("tend", "tend A B")) == ["Tended: A."]
+  expect sitting.reply_to("tend B") == ["No work is tended."]
+  expect sitting.reply_to("shelf") == narration.shelf(sitting.game)
+}
+
+test "a long list is wrapped at 80 columns" {
+  var sitting = Session(Library(passages.parse("amen\n\n".repeat(27)), random.new(1)))
+  lines: List<Text> = [
+    "Tended: A, B, C, D, E, F, G, H, I, J, K, L, M, N, O, P, Q, R, S, T, U, V, W, X,",
+    "Y, Z, AA.",
+  ]
+  expect sitting.reply_to("tend all") == lines
+  expect sitting.reply_to(each("shelf", "next", "auto")).last_items(2) == lines
 }
