@@ -108,7 +108,7 @@ fn Library.age_at_home(edit self, id: BookId, is_fire: Bool, edit events: List<E
   if is_fire and @rng.chance(burn_chance) { return @lose(id, :burned, edit events) }
 
   wear = @volumes[id].wear + wear_per_decade
-  @volumes[id] = Volume { wear, place: :shelf }
+  @volumes[id] = Volume { ..@volumes[id], wear, place: :shelf }
   if is_fire and @rng.chance(char_chance) { @suffer(id, :fire, edit events) }
 
   // The more worn a book is, the easier it is for damp and mice to get in.
@@ -156,7 +156,10 @@ fn Library.receive_thanks(edit self, id: BookId, house: House) -> Gift? {
 fn Library.suffer(edit self, id: BookId, peril: Peril, edit events: List<Event>) {
   words = @families[id.work].damage(Mishap { peril, year: @year, book: id.number }, edit @rng)
   @volumes[id].wear += peril.wear
-  if words > 0 { events.push(:damaged(id, peril, words)) }
+  if words > 0 {
+    @volumes[id].is_checked = false
+    events.push(:damaged(id, peril, words))
+  }
 }
 
 fn Library.lose(edit self, id: BookId, fate: Fate, edit events: List<Event>) {

@@ -23,8 +23,9 @@ pub type Fate = crumbled | burned | vanished
 
 pub fn Place.is_at_home(self) -> Bool { self is :shelf | :desk }
 
-// A book as an object, apart from what it says.
-pub data Volume { wear: Size = 0, place: Place }
+// A book as an object, apart from what it says. It's checked from when a comparison names it first
+// until it next gains a hole.
+pub data Volume { wear: Size = 0, place: Place, is_checked: Bool = false }
 
 pub data Desk { scribe: Scribe, retires: Int, is_busy: Bool = false }
 
@@ -305,6 +306,7 @@ pub fn Library.give(edit self, order: Order) -> Receipt {
       Outcome.copied(parent, made, leaves)
     }
     :comparing(id, _) => {
+      @volumes[id].is_checked = true
       numbers = order.task.books().map(book => book.number)
       Outcome.corrected(id, @families[id.work].compare(numbers, scribe.hand, edit @rng))
     }
@@ -334,7 +336,7 @@ fn take_down(edit volumes: Map<BookId, Volume>, ids: [BookId], place: Place) {
       ids[..at].has(other) or volumes.get(other) == (old volumes).get(other)
     }
 
-    volumes[id] = Volume { wear: volumes[id].wear + handling_wear, place }
+    volumes[id] = Volume { ..volumes[id], wear: volumes[id].wear + handling_wear, place }
   }
 }
 

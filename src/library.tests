@@ -283,3 +283,26 @@ test "a book on loan keeps its work and the game alive" {
   expect library.pass_decade().count(event => event is :work_lost(_)) == 0
   expect library.survivors(0) == [a1] and not library.is_over()
 }
+
+fn Library.checked_books(self) -> List<BookId> {
+  @volumes.keys().filter(id => @volumes[id].is_checked)
+}
+
+test "an accepted comparison checks just its first book, even if it finds nothing" {
+  var library = library_with_shared_mistake(1)
+  expect library.assign(:comparing(a2, [a2])) fails :same_book_twice
+  expect library.checked_books().is_empty()
+  expect library.assign(:comparing(a3, [a2])).outcome == :corrected(a3, 0)
+  expect library.checked_books() == [a3]
+}
+
+test "a book stays checked through any job or loan, until it gains a hole" (seed: u8) {
+  var library = library_with_shared_mistake(seed)
+  library.volumes[a3].is_checked = true
+  _ = library.assign(each(Task.copying(a3), :comparing(a2, [a3]), :lending(a3, :iona)))
+  while not library.is_over() {
+    _ = library.pass_decade()
+    expect library.volumes[a3].is_checked == (library.book(a3).hole_count() == 0)
+    expect library.checked_books().all(id => id == a2 or id == a3)
+  }
+}
