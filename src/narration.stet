@@ -81,6 +81,11 @@ pub fn receipt(done: Receipt) -> Text {
   }
 }
 
+// One paragraph for orders that the player didn't type, or nothing if there were none.
+pub fn work_done(year: Int, receipts: [Receipt]) -> List<Text> {
+  chronicle(year, receipts.map(done => receipt(done)))
+}
+
 pub fn refusal(reason: Refusal) -> Text {
   match reason {
     :not_on_shelf(id, place) => "{of_book(id)} {whereabouts(place)}."
@@ -137,7 +142,7 @@ pub fn news(game: Library, events: [Event]) -> List<Text> {
   chronicle(game.year, sentences)
 }
 
-pub fn chronicle(year: Int, sentences: [Text]) -> List<Text> {
+fn chronicle(year: Int, sentences: [Text]) -> List<Text> {
   if sentences.is_empty() { return [] }
   hanging(unicode.pad_end("{year}", 6), sentences.join(" "))
 }

@@ -4,6 +4,7 @@ import ./library { Library }
 import ./narration
 import ./reading
 import ./steward
+import ./tending
 import ./trees
 
 const introduction = """
@@ -96,9 +97,11 @@ fn Session.shelf(self) -> List<Text> {
 fn Session.pass(edit self, decades: Int, has_steward: Bool) -> List<Text> {
   var lines = List<Text>()
   for _ in 0..decades {
+    chores = tending.do_chores(edit @game, @tended)
+    lines.append(narration.work_done(@game.year, chores))
     if has_steward {
       receipts = steward.give_orders(edit @game)
-      lines.append(narration.chronicle(@game.year, receipts.map(done => narration.receipt(done))))
+      lines.append(narration.work_done(@game.year, receipts))
     }
 
     events = @game.pass_decade()

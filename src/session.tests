@@ -157,3 +157,14 @@ test "a long list is wrapped at 80 columns" {
   expect sitting.reply_to("tend all") == lines
   expect sitting.reply_to(each("shelf", "next", "auto")).last_items(2) == lines
 }
+
+test "a spare scribe checks a tended work's new copy, once" {
+  var sitting = start(1).0
+  for line in ["copy A1", "copy B1", "tend A", "next"] { _ = sitting.reply_to(line) }
+  expect sitting.game.volumes.all((_, volume) => not volume.is_checked)
+
+  chore = sitting.reply_to("next")[0]
+  expect chore.starts_with("810   Alcuin ") and chore.ends_with(" in A2.")
+  expect sitting.game.volumes.count((_, volume) => volume.is_checked) == 1
+  expect not sitting.reply_to("next").join(" ").contains("correct")
+}

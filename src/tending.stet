@@ -1,0 +1,28 @@
+// The chores that spare scribes do for the tended works. They go by what the player can see, and
+// never by what a book says.
+import ./library { BookId, Library, Order, Receipt, Task }
+
+// Puts the free scribes to work for this decade. A chore that's refused is passed over.
+pub fn do_chores(edit game: Library, tended: [Int]) -> List<Receipt> {
+  var receipts = List<Receipt>()
+  for work in tended {
+    task = check_for(game, work) else continue
+    receipt = game.give(Order { task }) catch _ { continue }
+    receipts.push(receipt)
+  }
+
+  receipts
+}
+
+fn check_for(game: Library, work: Int) -> Task? {
+  newest = try game.survivors(work).last()
+  if game.volumes[newest].is_checked or game.volumes[newest].place != :shelf { return none }
+  witnesses = older_on_shelf(game, newest).reversed()
+  if witnesses.is_empty() { none } else { :comparing(newest, witnesses) }
+}
+
+// Oldest first.
+fn older_on_shelf(game: Library, than: BookId) -> List<BookId> {
+  game.all_books(than.work)
+    .filter(id => id.number < than.number and game.volumes[id].place == :shelf)
+}
