@@ -27,6 +27,17 @@ pub fn Place.is_at_home(self) -> Bool { self is :shelf | :desk }
 // until it next gains a hole.
 pub data Volume { wear: Size = 0, place: Place, is_checked: Bool = false }
 
+// All that the player can tell of a book's wear.
+pub type Condition = fresh | sound | worn | frail | crumbling
+
+table condition_at(wear: Size) -> Condition {
+  0..=19  => :fresh
+  20..=39 => :sound
+  40..=59 => :worn
+  60..=79 => :frail
+  else    => :crumbling
+}
+
 pub data Desk { scribe: Scribe, retires: Int, is_busy: Bool = false }
 
 pub type Library {
@@ -98,6 +109,8 @@ pub fn leaves_to_copy(family: Family, hand: Hand) -> Size {
 fn leaves_for_all(works: [Family]) -> Size { works.sum(family => leaves_to_copy(family, :steady)) }
 
 pub fn Library.book(self, id: BookId) -> read Book { @families[id.work].books[id.number] }
+
+pub fn Library.condition(self, id: BookId) -> Condition { condition_at(@volumes[id].wear) }
 
 // Every book that a work has had, oldest first.
 pub fn Library.all_books(self, work: Int) -> List<BookId> {

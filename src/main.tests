@@ -135,3 +135,107 @@ test "a word in capitals is misread in capitals" with scenarios {
     "A2  The LARD is my shepherd",
   ]))
 }
+
+// Checks all that's printed between the opening and the ending.
+fn expect_replies(text: Str, seed: Int, orders: Str, replies: Str) {
+  write_file("own", text)
+  result = run_command("own --seed {seed}", input: orders)
+  expect result.exit_code == 0
+  lines = result.stdout.lines()
+  opened = lines.find_where(line => line.starts_with("Scribes: ")) else panic("no opening")
+  ended = lines.find_where(line => line.contains("what has come down")) else panic("no ending")
+  expect lines[opened + 1..ended - 1].join("\n") == replies
+}
+
+const three_works = """
+  # Psalm 23
+  The Lord is my shepherd; I shall not want. He maketh me to lie down in green pastures.
+
+  # A season
+  A time to be born, and a time to die; a time to kill, and a time to heal.
+
+  # The Tyger
+  Tyger Tyger, burning bright, In the forests of the night;
+  What immortal hand or eye, Could frame thy fearful symmetry?
+  In what distant deeps or skies, Burnt the fire of thine eyes? On what wings dare he aspire?
+  """
+
+test "chores check and then lend, and leave an untended work alone" with scenarios {
+  orders = "copy A1 by Alcuin\ncopy B1\ntend A\nnext 3\ntree A\ntree B\nquit\n"
+  replies = """
+    Alcuin copies A1 onto 2 leaves. The new book is A2.
+    Odo copies B1 onto 2 leaves. The new book is B2.
+    Tended: A.
+    810   Alcuin corrects 2 words in A2.
+    820   Bede carries A1 to Fulda. It's due back in 840.
+    830   Damp blots 1 word of C1. Mice eat 5 words of C1. Anselm (steady) takes
+          over Alcuin's desk.
+
+    === The year 830, with 3 leaves of parchment ===
+    A  Psalm 23   2 leaves  A1 worn (Fulda, 840)  A2 fresh
+    B  A season   2 leaves  B1 worn               B2 fresh
+    C  The Tyger  4 leaves  C1 worn, 6 holes
+    Scribes: Odo (steady), Bede (hasty), Anselm (steady)
+    Tended: A.
+    A1 the author's book; SURVIVES at Fulda
+    └─A2 by Alcuin, 800; SURVIVES
+         corrected from A1
+    B1 the author's book; SURVIVES
+    └─B2 by Odo, 800; SURVIVES
+    """
+  with_tool(() => expect_replies(three_works, 1, orders, replies))
+}
+
+test "chores go to the scribes that the player left free, in the list's order" with scenarios {
+  orders = "copy A1\ncopy B1\nnext\ntend B A\nlend C1 Toledo by Alcuin\ncompare A2 A1 by Bede\nnext 2\nquit\n"
+  replies = """
+    Odo copies A1 onto 2 leaves. The new book is A2.
+    Bede copies B1 onto 2 leaves. The new book is B2.
+
+    === The year 810, with 1 leaf of parchment ===
+    A  Psalm 23   2 leaves  A1 worn   A2 fresh
+    B  A season   2 leaves  B1 sound  B2 fresh
+    C  The Tyger  4 leaves  C1 sound
+    Scribes: Odo (steady), Bede (hasty), Alcuin (learned)
+    Tended: B, A.
+    Alcuin carries C1 to Toledo. It's due back in 910.
+    Bede finds nothing to correct in A2.
+    810   Odo corrects 5 words in B2.
+    820   Bede carries B1 to Fulda. It's due back in 840.
+    830   Anselm (steady) takes over Alcuin's desk.
+
+    === The year 830, with 3 leaves of parchment ===
+    A  Psalm 23   2 leaves  A1 worn                A2 fresh
+    B  A season   2 leaves  B1 worn (Fulda, 840)   B2 fresh
+    C  The Tyger  4 leaves  C1 worn (Toledo, 910)
+    Scribes: Odo (steady), Bede (hasty), Anselm (steady)
+    Tended: B, A.
+    """
+  with_tool(() => expect_replies(three_works, 1, orders, replies))
+}
+
+test "chores come before the steward's orders, and a new hole brings a new check" with scenarios {
+  orders = "copy A1\ncopy B1\ntend all\nauto 5\nquit\n"
+  replies = """
+    Odo copies A1 onto 2 leaves. The new book is A2.
+    Bede copies B1 onto 2 leaves. The new book is B2.
+    Tended: A, B, C.
+    810   Damp blots 2 words of C1.
+    810   Alcuin finds nothing to correct in A2. Odo finds nothing to correct in B2.
+    820   Bede carries A1 to Fulda. It's due back in 840.
+    830   Damp blots 3 words of A2. Anselm (learned) takes over Bede's desk.
+    840   Damp blots 3 words of C1 and 1 word of B2. Mice eat 10 words of C1. A1 is
+          back from Fulda with 1 leaf of parchment.
+    840   Anselm corrects 3 words in A2. Alcuin corrects 1 word in B2.
+    840   Odo copies C1 onto 4 leaves. The new book is C2.
+    850   Dunstan (hasty) takes over Alcuin's desk.
+
+    === The year 850, with 1 leaf of parchment ===
+    A  Psalm 23   2 leaves  A1 worn             A2 sound
+    B  A season   2 leaves  B1 frail            B2 sound
+    C  The Tyger  4 leaves  C1 frail, 15 holes  C2 fresh, 15 holes
+    Scribes: Odo (steady), Anselm (learned), Dunstan (hasty)
+    Tended: A, B, C.
+    """
+  with_tool(() => expect_replies(three_works, 131, orders, replies))
+}

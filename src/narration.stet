@@ -38,7 +38,8 @@ pub fn shelf(game: Library) -> List<Text> {
 
 fn condition(game: Library, id: BookId) -> Text {
   holes = game.book(id).hole_count()
-  var text = "{of_book(id)} {wear_in_words(game.volumes[id].wear)}"
+  wear = game.condition(id)
+  var text = "{of_book(id)} {if wear == :crumbling { "CRUMBLING" } else { wear.name }}"
   if holes > 0 { text.add(", {holes.with_noun("hole", "holes")}") }
   match game.volumes[id].place {
     :desk => text.add(" (in use)")
@@ -47,14 +48,6 @@ fn condition(game: Library, id: BookId) -> Text {
   }
 
   text
-}
-
-table wear_in_words(wear: Size) -> Str {
-  0..=19  => "fresh"
-  20..=39 => "sound"
-  40..=59 => "worn"
-  60..=79 => "frail"
-  else    => "CRUMBLING"
 }
 
 pub fn tended(works: [Int]) -> List<Text> {

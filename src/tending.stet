@@ -11,7 +11,9 @@ pub fn do_chores(edit game: Library, tended: [Int]) -> List<Receipt> {
     receipts.push(receipt)
   }
 
-  receipts
+  loan = tended.filter_map(work => loan_for(game, work)).first() else return receipts
+  receipt = game.give(Order { task: loan }) catch _ { return receipts }
+  receipts + [receipt]
 }
 
 fn check_for(game: Library, work: Int) -> Task? {
@@ -19,6 +21,16 @@ fn check_for(game: Library, work: Int) -> Task? {
   if game.volumes[newest].is_checked or game.volumes[newest].place != :shelf { return none }
   witnesses = older_on_shelf(game, newest).reversed()
   if witnesses.is_empty() { none } else { :comparing(newest, witnesses) }
+}
+
+fn loan_for(game: Library, work: Int) -> Task? {
+  newest = try game.survivors(work).last()
+  if not game.volumes[newest].is_checked or not game.volumes[newest].place.is_at_home() {
+    return none
+  }
+
+  spare = try older_on_shelf(game, newest).first_where(id => game.condition(id) != :crumbling)
+  :lending(spare, :fulda)
 }
 
 // Oldest first.

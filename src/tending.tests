@@ -47,3 +47,23 @@ test "the last free scribe takes the first check on the list" {
   assign(edit game, [:copying(c1), :copying(d1)])
   expect chores_done(edit game, [2, 1, 0]) == [:corrected(b2, 0)]
 }
+
+test "the oldest spare book of the first checked work goes to Fulda, if Fulda is free" {
+  var game = stocked_library()
+  expect chores_done(edit game, [0, 1]) == [:corrected(a3, 0), :corrected(b2, 0)]
+  _ = game.pass_decade()
+  (tended, spare) = each(([2, 0, 1], a1), ([2, 1, 0], b1))
+  expect chores_done(edit game, tended) == [:lent(spare, :fulda, 850)]
+  _ = game.pass_decade()
+  expect chores_done(edit game, tended).is_empty()
+}
+
+test "a spare book is lent while the newest is in use, but not while it's away" {
+  var game = stocked_library()
+  expect loan_for(game, 0) is none
+  assign(edit game, [:comparing(a3, [a1])])
+  expect loan_for(game, 0) == :lending(a2, :fulda)
+  _ = game.pass_decade()
+  assign(edit game, [:lending(a3, :iona)])
+  expect loan_for(game, 0) is none
+}
