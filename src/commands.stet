@@ -12,6 +12,7 @@ pub type Command =
   | auto(Decades)
   | tend(works: List<Int>)
   | show_tended
+  | wait
   | read_book(BookId)
   | read_work(Int)
   | tree(Int)
@@ -44,6 +45,7 @@ pub fn parse(line: Str, library: Library) -> Command {
     ["next" | "n", count] => :next(parse_decades(count))
     ["auto"] => :auto(1)
     ["auto", count] => :auto(parse_decades(count))
+    ["wait"] => :wait
     ["read", name] => match find_work(name, library) {
       some(work) => :read_work(work)
       none => :read_book(find_book(name, library))

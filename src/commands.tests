@@ -23,6 +23,7 @@ expect understood("read b") == :read_work(1) and understood("read b1") == :read_
 expect understood("tree B") == :tree(1) and reply_to("tree C").starts_with("Name one work")
 expect understood("tend b, A") == :tend([1, 0]) and understood("tend") == :show_tended
 expect understood("tend ALL") == :tend([0, 1]) and understood("tend none") == :tend([])
+expect understood("wait") == :wait and reply_to("wait 3").starts_with("Nobody understands")
 
 expect reply_to("copy A2") == "There's no book A2. Books have names such as A1."
 expect reply_to("copy \u{1b}") == "There's no book \u{fffd}. Books have names such as A1."

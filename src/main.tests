@@ -239,3 +239,157 @@ test "chores come before the steward's orders, and a new hole brings a new check
     """
   with_tool(() => expect_replies(three_works, 131, orders, replies))
 }
+
+test "the player sets, shows and empties the list, and can't wait without one" with scenarios {
+  orders = "tend\nwait\ntend c, a\ntend A1\ntend A A\ntend A D\ntend\nshelf\ntend all\ntend B\ntend none\nshelf\nquit\n"
+  replies = """
+    No work is tended.
+    No work is tended.
+    Tended: C, A.
+    Name each work once, by its letter, as in: tend A C
+    Name each work once, by its letter, as in: tend A C
+    Name each work once, by its letter, as in: tend A C
+    Tended: C, A.
+
+    === The year 800, with 4 leaves of parchment ===
+    A  Psalm 23   2 leaves  A1 sound
+    B  A season   2 leaves  B1 sound
+    C  The Tyger  4 leaves  C1 sound
+    Scribes: Odo (steady), Bede (hasty), Alcuin (learned)
+    Tended: C, A.
+    Tended: A, B, C.
+    Tended: B.
+    No work is tended.
+
+    === The year 800, with 4 leaves of parchment ===
+    A  Psalm 23   2 leaves  A1 sound
+    B  A season   2 leaves  B1 sound
+    C  The Tyger  4 leaves  C1 sound
+    Scribes: Odo (steady), Bede (hasty), Alcuin (learned)
+    """
+  with_tool(() => expect_replies(three_works, 1, orders, replies))
+}
+
+test "wait stops when works need copying, and names them in the list's order" with scenarios {
+  orders = "copy A1\ncopy B1\ntend B A\nwait\nquit\n"
+  replies = """
+    Odo copies A1 onto 2 leaves. The new book is A2.
+    Bede copies B1 onto 2 leaves. The new book is B2.
+    Tended: B, A.
+    810   Mice eat 5 words of A1.
+    810   Alcuin corrects 9 words in B2. Odo finds nothing to correct in A2.
+    820   Bede carries B1 to Fulda. It's due back in 840.
+    830   Damp blots 1 word of A1.
+    840   Damp blots 1 word of A2. B1 is back from Fulda with 1 leaf of parchment.
+          Anselm (hasty) takes over Odo's desk.
+    840   Alcuin corrects 1 word in A2. Anselm carries B1 to Fulda. It's due back in
+          860.
+    850   Damp blots 1 word of A1. Dunstan (learned) takes over Alcuin's desk.
+    860   B1 is back from Fulda with 1 leaf of parchment. Eadfrith (learned) takes
+          over Bede's desk.
+    860   Anselm carries B1 to Fulda. It's due back in 880.
+    870   Damp blots 1 word of A1 and 1 word of C1.
+
+    === The year 870, with 10 leaves of parchment ===
+    A  Psalm 23   2 leaves  A1 CRUMBLING, 8 holes  A2 worn
+    B  A season   2 leaves  B1 frail (Fulda, 880)  B2 worn
+    C  The Tyger  4 leaves  C1 frail, 1 hole
+    Scribes: Anselm (hasty), Eadfrith (learned), Dunstan (learned)
+    Tended: B, A.
+    B needs copying.
+    A needs copying.
+    """
+  with_tool(() => expect_replies(three_works, 31, orders, replies))
+}
+
+test "wait stops for a loss, but next doesn't stop for anything" with scenarios {
+  orders = "copy A1\ncopy B1\ntend A C\nnext 8\nwait\ntend C\nwait\nquit\n"
+  replies = """
+    Odo copies A1 onto 2 leaves. The new book is A2.
+    Bede copies B1 onto 2 leaves. The new book is B2.
+    Tended: A, C.
+    810   Damp blots 1 word of B2.
+    810   Alcuin finds nothing to correct in A2.
+    820   Bede carries A1 to Fulda. It's due back in 840.
+    830   Damp blots 1 word of B2. Anselm (learned) takes over Bede's desk. Dunstan
+          (steady) takes over Alcuin's desk.
+    840   A1 is back from Fulda with 1 leaf of parchment.
+    840   Anselm carries A1 to Fulda. It's due back in 860.
+    860   A1 is back from Fulda with 1 leaf of parchment. Eadfrith (learned) takes
+          over Odo's desk.
+    870   Gerbert (steady) takes over Anselm's desk.
+    880   Damp blots 2 words of A1 and 4 words of C1. Hugo (learned) takes over
+          Dunstan's desk.
+
+    === The year 880, with 8 leaves of parchment ===
+    A  Psalm 23   2 leaves  A1 CRUMBLING, 2 holes  A2 worn
+    B  A season   2 leaves  B1 frail               B2 worn, 2 holes
+    C  The Tyger  4 leaves  C1 frail, 4 holes
+    Scribes: Eadfrith (learned), Gerbert (steady), Hugo (learned)
+    Tended: A, C.
+    890   FIRE breaks out in the library! Damp blots 1 word of C1 and 1 word of A2.
+          A1 falls to pieces. B1 burns. C1 falls to pieces. "The Tyger" is LOST
+          FOREVER.
+
+    === The year 890, with 9 leaves of parchment ===
+    A  Psalm 23   2 leaves  A2 worn, 1 hole
+    B  A season   2 leaves  B2 worn, 2 holes
+    C  The Tyger  lost
+    Scribes: Eadfrith (learned), Gerbert (steady), Hugo (learned)
+    Tended: A.
+    A is down to one book.
+    C is lost.
+    No work is tended.
+    No work is tended.
+    """
+  with_tool(() => expect_replies(three_works, 48, orders, replies))
+}
+
+const one_work = "# Psalm 23\nThe Lord is my shepherd; I shall not want.\n"
+
+test "wait doesn't ask for a copy until there's parchment for it" with scenarios {
+  orders = "copy A1\nnext 8\ntend A\nwait\nquit\n"
+  replies = """
+    Odo copies A1 onto 1 leaf. The new book is A2.
+    840   Anselm (learned) takes over Bede's desk.
+    850   Dunstan (hasty) takes over Odo's desk.
+    860   Damp blots 1 word of A1. Mice eat 3 words of A2. Eadfrith (steady) takes
+          over Alcuin's desk.
+
+    === The year 880, with 0 leaves of parchment ===
+    A  Psalm 23  1 leaf  A1 frail, 1 hole  A2 worn, 3 holes
+    Scribes: Dunstan (hasty), Anselm (learned), Eadfrith (steady)
+    Tended: A.
+    880   Anselm corrects 3 words in A2.
+    890   Gerbert (steady) takes over Dunstan's desk. Hugo (hasty) takes over
+          Anselm's desk.
+
+    === The year 900, with 1 leaf of parchment ===
+    A  Psalm 23  1 leaf  A1 CRUMBLING, 1 hole  A2 frail
+    Scribes: Gerbert (steady), Hugo (hasty), Eadfrith (steady)
+    Tended: A.
+    A needs copying.
+    """
+  with_tool(() => expect_replies(one_work, 125, orders, replies))
+}
+
+test "a wait that ends the game goes straight to the ending" with scenarios {
+  orders = "tend A\nnext 10\nwait\n"
+  replies = """
+    Tended: A.
+    830   Anselm (learned) takes over Bede's desk.
+    850   Mice eat 3 words of A1. Dunstan (hasty) takes over Odo's desk. Eadfrith
+          (steady) takes over Alcuin's desk.
+    860   Gerbert (hasty) takes over Anselm's desk.
+    880   Damp blots 1 word of A1.
+    900   Hugo (learned) takes over Eadfrith's desk.
+
+    === The year 900, with 1 leaf of parchment ===
+    A  Psalm 23  1 leaf  A1 CRUMBLING, 4 holes
+    Scribes: Dunstan (hasty), Gerbert (hasty), Hugo (learned)
+    Tended: A.
+    910   A1 falls to pieces. "Psalm 23" is LOST FOREVER. Ivo (steady) takes over
+          Dunstan's desk. Lupus (hasty) takes over Gerbert's desk.
+    """
+  with_tool(() => expect_replies(one_work, 3, orders, replies))
+}

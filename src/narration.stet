@@ -5,6 +5,7 @@ import unicode/wrapping
 import ./library { BookId, Event, Gift, Library, Place, Receipt, Refusal }
 import ./perils { Peril }
 import ./shelfmarks { of_book, of_work }
+import ./tending { Alarm }
 
 pub const page_width = 80
 
@@ -53,6 +54,14 @@ fn condition(game: Library, id: BookId) -> Text {
 pub fn tended(works: [Int]) -> List<Text> {
   if works.is_empty() { return ["No work is tended."] }
   wrap("Tended: {works.map(work => of_work(work)).join(", ")}.")
+}
+
+pub fn alarm(work: Int, reason: Alarm) -> Text {
+  match reason {
+    :lost => "{of_work(work)} is lost."
+    :down_to_one_book => "{of_work(work)} is down to one book."
+    :needs_copying => "{of_work(work)} needs copying."
+  }
 }
 
 pub fn receipt(done: Receipt) -> Text {

@@ -28,6 +28,7 @@ const help = """
     auto, auto 3      The same, with orders from a steward who never compares.
     tend A C          Have spare scribes check these works and lend old books.
                       Or: tend all, tend none.
+    wait              Let decades pass until a tended work needs you.
     read A1, read A   Read a book, or all of a work's books side by side.
     tree A            See which book was copied from which.
     shelf, help, quit
@@ -73,6 +74,7 @@ fn Session.obey(edit self, command: Command) -> List<Text> {
       narration.tended(@still_tended())
     }
     :show_tended => narration.tended(@still_tended())
+    :wait => @wait()
     :read_book(id) => reading.book(@game, id)
     :read_work(work) => reading.work(@game, work)
     :tree(work) => trees.draw(@game, work, _ => [])
@@ -97,17 +99,36 @@ fn Session.shelf(self) -> List<Text> {
 fn Session.pass(edit self, decades: Int, has_steward: Bool) -> List<Text> {
   var lines = List<Text>()
   for _ in 0..decades {
-    chores = tending.do_chores(edit @game, @tended)
-    lines.append(narration.work_done(@game.year, chores))
-    if has_steward {
-      receipts = steward.give_orders(edit @game)
-      lines.append(narration.work_done(@game.year, receipts))
-    }
-
-    events = @game.pass_decade()
-    lines.append(narration.news(@game, events))
+    lines.append(@finish_decade(has_steward))
     if @game.is_over() { return lines }
   }
 
   lines + @shelf()
+}
+
+fn Session.wait(edit self) -> List<Text> {
+  if @still_tended().is_empty() { return narration.tended([]) }
+
+  var lines = List<Text>()
+  loop {
+    lines.append(@finish_decade(has_steward: false))
+    if @game.is_over() { return lines }
+    alarms = @tended.filter_map(work => {
+      tending.alarm_for(@game, work).map(reason => narration.alarm(work, reason))
+    })
+
+    if not alarms.is_empty() { return lines + @shelf() + alarms }
+  }
+}
+
+fn Session.finish_decade(edit self, has_steward: Bool) -> List<Text> {
+  chores = tending.do_chores(edit @game, @tended)
+  var lines = narration.work_done(@game.year, chores)
+  if has_steward {
+    receipts = steward.give_orders(edit @game)
+    lines.append(narration.work_done(@game.year, receipts))
+  }
+
+  events = @game.pass_decade()
+  lines + narration.news(@game, events)
 }

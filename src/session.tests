@@ -168,3 +168,14 @@ test "a spare scribe checks a tended work's new copy, once" {
   expect sitting.game.volumes.count((_, volume) => volume.is_checked) == 1
   expect not sitting.reply_to("next").join(" ").contains("correct")
 }
+
+test "the help has tend and wait below auto" {
+  var sitting = start(1).0
+  expect sitting.reply_to("help")[0].contains("""
+    who never compares.
+      tend A C          Have spare scribes check these works and lend old books.
+                        Or: tend all, tend none.
+      wait              Let decades pass until a tended work needs you.
+      read A1
+    """)
+}

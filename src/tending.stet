@@ -1,5 +1,5 @@
-// The chores that spare scribes do for the tended works. They go by what the player can see, and
-// never by what a book says.
+// The chores that spare scribes do for the tended works, and when those works need the player. Both
+// go by what he can see, and never by what a book says.
 import ./library { BookId, Library, Order, Receipt, Task }
 
 // Puts the free scribes to work for this decade. A chore that's refused is passed over.
@@ -37,4 +37,22 @@ fn loan_for(game: Library, work: Int) -> Task? {
 fn older_on_shelf(game: Library, than: BookId) -> List<BookId> {
   game.all_books(than.work)
     .filter(id => id.number < than.number and game.volumes[id].place == :shelf)
+}
+
+pub type Alarm = lost | down_to_one_book | needs_copying
+
+// Why the decade that has just passed should end a wait for this work, if it should.
+pub fn alarm_for(game: Library, work: Int) -> Alarm? {
+  survivors = game.survivors(work)
+  has_lost_a_book = game.all_books(work).any(id => {
+    game.volumes[id].place is :lost(_, year) and year == game.year
+  })
+
+  if has_lost_a_book and survivors.is_empty() { return :lost }
+  if has_lost_a_book and survivors.size == 1 { return :down_to_one_book }
+
+  needs_copying = survivors.all(id => game.condition(id) is not :fresh | :sound)
+    and survivors.any(id => game.volumes[id].place == :shelf)
+    and library.leaves_to_copy(game.families[work], :steady) <= game.parchment
+  if needs_copying { :needs_copying } else { none }
 }
