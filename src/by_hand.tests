@@ -1,0 +1,160 @@
+// A slow model of `tend` and `wait`: a player who reads only what the game prints, types each chore
+// himself, and passes one decade at a time. He shares no code with tending.stet, and mustn't.
+import random
+import ./ending
+import ./random_play { some_command, start }
+import ./session { Session }
+
+// A book as the shelf shows it, such as "A1 worn, 2 holes (Fulda, 840)".
+data Entry { name: Text, words: List<Text> }
+
+fn Entry.is_lent(self) -> Bool {
+  ["(Fulda", "(Iona", "(Toledo"].any(house => @words.has(house))
+}
+
+fn Entry.is_on_shelf(self) -> Bool { not @is_lent() and not @words.has("use)") }
+
+data Row { cost: Int = 0, books: List<Entry> = [] }
+data Shelf { parchment: Int, rows: Map<Text, Row> }
+
+fn read_shelf(lines: [Text]) -> Shelf {
+  parchment = lines[1].words().list()[5].to_int() else panic("the heading gives the parchment")
+  var rows = Map<Text, Row>(), work = ""
+  for line in lines[2..lines.size - 1] {
+    if not line.starts_with(" ") { work = line[..1] }
+    edit row = rows.get_or_insert(work, Row {})
+    plain_line = line.replace(",", "")
+    words = plain_line.words().list()
+    for at, word in words {
+      if word is "leaf" | "leaves" and words[at - 1].to_int() is some(cost) {
+        row.cost = cost
+      } else if word.strip_prefix(work) is some(number) and number.to_int() is not none {
+        row.books.push(Entry { name: word, words: [] })
+      } else if not row.books.is_empty() {
+        row.books[row.books.size - 1].words.push(word)
+      }
+    }
+  }
+
+  Shelf { parchment, rows }
+}
+
+type Player { sitting: Session, checked: Set<Text> = Set() }
+
+fn Player.look(edit self) -> Shelf { read_shelf(@sitting.reply_to("shelf")) }
+
+// Types a line, and learns from the reply which books were compared or damaged.
+fn Player.say(edit self, line: Str) {
+  reply = @sitting.reply_to(line).join(" ").replace(",", "").words().list().join(" ")
+  if line.starts_with("compare") and reply.contains("correct") {
+    @checked.add(line.words().list()[1])
+  }
+
+  for sentence in reply.split('.') {
+    if ["Damp blots", "Mice eat", "Flames char"].any(harm => sentence.contains(harm)) {
+      @checked.retain(name => not sentence.words().has(name))
+    }
+  }
+}
+
+fn Player.do_chores(edit self, works: [Text]) {
+  for work in works {
+    shelf = @look()
+    books = shelf.rows[work].books
+    at_hand = books.filter(book => book.is_on_shelf()).map(book => book.name).reversed()
+    if at_hand.size >= 2
+        and at_hand[0] == books[books.size - 1].name
+        and not @checked.has(at_hand[0]) {
+      @say("compare {at_hand.join(" ")}")
+    }
+  }
+
+  shelf = @look()
+  for work in works {
+    books = shelf.rows[work].books
+    newest = books.last() else continue
+    if newest.is_lent() or not @checked.has(newest.name) { continue }
+    for book in books[..books.size - 1] {
+      if book.is_on_shelf() and not book.words.has("CRUMBLING") {
+        return @say("lend {book.name} Fulda")
+      }
+    }
+  }
+}
+
+// Returns the lines that `wait` would stop with after this decade.
+fn Player.pass_decade(edit self, works: [Text], command: Str) -> List<Text> {
+  @do_chores(works)
+  before = @look()
+  @say(command)
+  after = @look()
+
+  var alarms = List<Text>()
+  for work in works {
+    row = after.rows[work]
+    has_lost = before.rows[work].books.any(was => row.books.all(book => book.name != was.name))
+    if has_lost and row.books.size == 0 {
+      alarms.push("{work} is lost.")
+    } else if has_lost and row.books.size == 1 {
+      alarms.push("{work} is down to one book.")
+    } else if not row.books.any(book => book.words[0] is "fresh" | "sound")
+        and row.books.any(book => book.is_on_shelf())
+        and after.parchment >= row.cost {
+      alarms.push("{work} needs copying.")
+    }
+  }
+
+  alarms
+}
+
+fn Player.wait(edit self, works: [Text]) -> List<Text> {
+  shelf = @look()
+  if works.all(work => shelf.rows[work].books.is_empty()) { return ["No work is tended."] }
+  loop {
+    alarms = @pass_decade(works, "next")
+    if @sitting.is_over() { return [] }
+    if not alarms.is_empty() { return alarms }
+  }
+}
+
+fn is_reason_to_stop(line: Str) -> Bool {
+  ["is lost.", "one book.", "needs copying.", "is tended."].any(end => line.ends_with(end))
+}
+
+test "a game with tend and wait is the game of a player who does it all by hand" (seed: u16) {
+  set_time_limit(120s)
+  (opened, originals) = start(seed)
+  var sitting = copy opened, player = Player { sitting: opened }
+  var rng = random.new(seed), works = List<Text>()
+  while not sitting.is_over() {
+    match rng.below(20) {
+      0 => {
+        works = ["A", "B", "C", "D", "E"]
+        rng.shuffle(edit works)
+        works.truncate(rng.below(8))
+        _ = sitting.reply_to("tend {if works.is_empty() { "none" } else { works.join(" ") }}")
+      }
+      1..=2 => {
+        expect sitting.reply_to("wait").filter(line => is_reason_to_stop(line))
+          == player.wait(works)
+      }
+      3 => {
+        command = ["next", "auto"][rng.below(2)]
+        expect not sitting.reply_to("{command} 3").any(line => is_reason_to_stop(line))
+        for _ in 0..3 {
+          if not player.sitting.is_over() { _ = player.pass_decade(works, command) }
+        }
+      }
+      else => {
+        command = some_command(sitting.game, edit rng)
+        _ = sitting.reply_to(command)
+        if command == "next" { _ = player.pass_decade(works, command) } else { player.say(command) }
+      }
+    }
+
+    expect sitting.game.year == player.sitting.game.year
+    expect sitting.game.volumes == player.sitting.game.volumes
+  }
+
+  expect ending.report(sitting.game, originals) == ending.report(player.sitting.game, originals)
+}
