@@ -67,3 +67,19 @@ test "a spare book is lent while the newest is in use, but not while it's away" 
   assign(edit game, [:lending(a3, :iona)])
   expect loan_for(game, 0) is none
 }
+
+test "a worn work doesn't need copying while its only book is on loan" {
+  var game = stocked_library()
+  while game.condition(c1) is :fresh | :sound { _ = game.pass_decade() }
+  expect alarm_for(game, 2) == :needs_copying
+
+  assign(edit game, [:lending(c1, :fulda)])
+  _ = game.pass_decade()
+  expect alarm_for(game, 2) is none
+
+  // With this seed it never gets home, which raises the alarm in that decade only.
+  expect game.pass_decade().has(:book_lost(c1, :vanished))
+  expect alarm_for(game, 2) == :lost
+  _ = game.pass_decade()
+  expect alarm_for(game, 2) is none
+}
