@@ -82,12 +82,14 @@ fn parse_task(words: [Str], library: Library) -> Task {
 }
 
 fn parse_tend(names: [Str], library: Library) -> Command {
+  every_work = List.filled_by(library.families.size, work => work)
   match names {
     [] => :show_tended
-    ["all"] => :tend(List.filled_by(library.families.size, work => work))
+    ["all"] => :tend(every_work)
     ["none"] => :tend([])
     else => {
-      works = names.filter_map(name => find_work(name, library))
+      by_name = Map.of(every_work, work => (shelfmarks.of_work(work).lower_ascii(), work))
+      works = names.filter_map(name => by_name.get(name))
       if Set.of(works).size < names.size {
         fail misunderstood("Name each work once, by its letter, as in: tend A C")
       }

@@ -14,3 +14,16 @@ grep -q 'Works surviving: [0-9]* of 5000\.' out
 
 # Under 1% survives, but that's still something.
 grep -q 'quarrel forever over your fragments' out
+
+# The same with chores and waiting.
+printf 'copy A1\ntend all\nnext 2\nwait\nwait\nauto 50\n' > orders
+for passages in long many; do
+  "$PROGRAM" $passages --seed 1 < orders > out
+  grep -q '^810   Alcuin .* in A2\.' out
+  grep -q 'needs copying\.$' out
+done
+
+# All 5,000 works can be named one by one.
+echo 'tend all' | "$PROGRAM" many --seed 1 > out
+sed -n '/^Tended:/,/\.$/p' out | tr -d '.\n' | sed 's/^Tended:/tend/' > orders
+"$PROGRAM" many --seed 1 < orders | cmp - out
