@@ -60,10 +60,15 @@ pub fn Session.reply_to(edit self, line: Str) -> List<Text> uses nothing {
 }
 
 fn Session.obey(edit self, command: Command) -> List<Text> {
-  claim command is :order(_) | :next(_) | :auto(_) or identical(@game, old @game)
+  claim command is :order(_) | :next(_) | :auto(_) | :wait or identical(@game, old @game)
 
-  // No order is given but the player's own, unless he has asked for the steward.
-  claim before Library.give(_, order) { command == :order(order) or command is :auto(_) }
+  // No order is given but the player's own and the chores for the works that he tends, unless he
+  // has asked for the steward.
+  claim before Library.give(_, order) {
+    command == :order(order)
+      or command is :auto(_)
+      or (command is :next(_) | :wait and tending.is_chore(order, old @tended))
+  }
 
   match command {
     :order(order) => [narration.receipt(@game.give(order))]

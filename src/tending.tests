@@ -30,10 +30,10 @@ fn chores_done(edit game: Library, tended: [Int]) -> List<Outcome> {
 
 test "the newest book is checked against all the others on the shelf, newest first" {
   var game = stocked_library()
-  expect check_for(game, 0) == :comparing(a3, [a2, a1])
+  expect check_for(catalog(game, 0)) == :comparing(a3, [a2, a1])
   assign(edit game, [:copying(b1), :lending(a2, :iona)])
-  expect check_for(game, 0) == :comparing(a3, [a1])
-  expect check_for(game, each(1, 2)) is none
+  expect check_for(catalog(game, 0)) == :comparing(a3, [a1])
+  expect check_for(catalog(game, each(1, 2))) is none
 }
 
 test "an older book isn't checked in place of a newest one that's on loan" {
@@ -60,12 +60,12 @@ test "the oldest spare book of the first checked work goes to Fulda, if Fulda is
 
 test "a spare book is lent while the newest is in use, but not while it's away" {
   var game = stocked_library()
-  expect loan_for(game, 0) is none
+  expect loan_for(catalog(game, 0)) is none
   assign(edit game, [:comparing(a3, [a1])])
-  expect loan_for(game, 0) == :lending(a2, :fulda)
+  expect loan_for(catalog(game, 0)) == :lending(a2, :fulda)
   _ = game.pass_decade()
   assign(edit game, [:lending(a3, :iona)])
-  expect loan_for(game, 0) is none
+  expect loan_for(catalog(game, 0)) is none
 }
 
 test "a worn work doesn't need copying while its only book is on loan" {
