@@ -32,6 +32,8 @@ marks (`*so*`, `___` and `[...]`) may not play well.
 | `copy A1 by Odo` | choose the scribe, for any of those four |
 | `next`, `next 3` | let decades pass |
 | `auto`, `auto 3` | the same, while a steward gives the orders |
+| `tend A C`, `tend all`, `tend none` | have spare scribes check these works and lend their old books; `tend` alone shows the list |
+| `wait` | let decades pass until a tended work needs you |
 | `read A1`, `read A` | read a book, or a work's books line by line, with their differences marked |
 | `tree A`, `shelf`, `help`, `quit` | look around, or stop |
 
@@ -43,6 +45,42 @@ another book in the order has all of it. In judging that, a word and one that it
 count as alike. But pages can't always tell. A shared omission can still be undone if the passage
 has a wrong guess, more than one hole, or a word that was misread beyond recognition, or if a
 book has another skip just before it.
+
+### Your first game
+
+Leave the chores to your spare scribes, and just decide what to copy. Start `tmp/main --seed 3`,
+and type:
+
+    tend all
+    copy A1
+    copy B1
+    wait
+
+The scribes check both new books, and in 820 the game stops, with this below the shelf:
+
+    Tended: A, B, C, D, E.
+    C needs copying.
+
+Type `copy C1`, then `wait` again, and go on like that, copying the newest book of each work that
+asks for it. There isn't parchment for everything, so to give up on a work, name the others, as in
+`tend A B D`. `wait` stops for three things:
+
+| It says | When |
+|-|-|
+| `A needs copying.` | none of A's books is fresh or sound, one is on the shelf, and you have the parchment |
+| `A is down to one book.` | A has just lost a book, and one survives, at home or on loan |
+| `A is lost.` | A has just lost its last book, and is off the list |
+
+Just before each decade passes, by `next`, `auto` or `wait`, the scribes who are still free do two
+kinds of chore. They take the works in the order that you named them, and go before the steward.
+
+1. **Check.** If a work's newest book is on the shelf, and is unchecked, it's compared with the work's
+   other books there, newest first. A book is checked once a `compare` has named it first, and until
+   it gains a hole.
+2. **Lend.** If Fulda is free, it gets the oldest book on the shelf that isn't CRUMBLING, from the
+   first work that can spare one because its newest book is checked and at home.
+
+Chores are ordinary orders, with the usual wear and risk, but never spend parchment.
 
 ## What's proved
 
@@ -81,6 +119,15 @@ is only tested, and has the limit that's given above.
   twentieth of the wear that destroys a book. A lost book stays lost.
 - Looking at things changes nothing in the game, not even its luck.
 
+**Chores keep to their job.**
+- `next` and `wait` give no orders but comparisons and loans to Fulda, for tended works, naming no
+  scribe. `tend` itself changes nothing in the library.
+- A decade's chores spend no parchment, don't change or move an untended work's books, and never send
+  away a work's last book at home.
+- A work's chores are chosen from just its books' places, their condition as the shelf words it, and
+  which of them are checked. Whether it stops a `wait` also goes by the year, the parchment and the
+  cost of a copy, but never by the words. Keeping track of which books are checked is only tested.
+
 **The ending shows the best survivor.** The book that's chosen isn't lost, no surviving book has
 more true words, and of equals it's the oldest. Its lines are in the work's report. Whether two
 spellings count as the same word is only tested.
@@ -98,4 +145,7 @@ books exist.
 - How damp, mice and fire strike, each house's terms, and the supply of parchment and scribes.
 - That a seed repeats a game, though the compiler checks that the game's code reads no clock, file
   or outside randomness.
+- That the right chores get done, that `wait` stops when it should, and that such a game ends as if
+  it had been typed by hand. Tests play random games beside a player who reads only what's printed,
+  and types every chore himself.
 - When a game ends, and that careful play beats the steward.

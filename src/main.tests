@@ -393,3 +393,11 @@ test "a wait that ends the game goes straight to the ending" with scenarios {
     """
   with_tool(() => expect_replies(one_work, 3, orders, replies))
 }
+
+test "a first game goes as the README says" with scenarios {
+  with_tool(() => {
+    printed = run_command("--seed 3", input: "tend all\ncopy A1\ncopy B1\nwait\ncopy C1\n").stdout
+    expect printed.contains("in A2. Odo finds nothing to correct in B2.\n\n=== The year 820,")
+    expect printed.contains("Tended: A, B, C, D, E.\nC needs copying.\nOdo copies C1")
+  })
+}
