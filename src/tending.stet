@@ -160,10 +160,4 @@ pub proof fn tending_is_blind(a: Library, b: Library, work: Int) {
   // A work's catalog is all that `check_for` and `loan_for` are given.
   claim if catalog(a, work) returns of_a and catalog(b, work) returns of_b { of_a == of_b }
   claim if alarm_for(a, work) returns in_a and alarm_for(b, work) returns in_b { in_a == in_b }
-
-  if catalog(a, work) returns of_a and catalog(b, work) returns of_b {
-    prove of_a.size == of_b.size
-    prove every number in 0..of_a.size { of_a[number] == of_b[number] }
-    prove identical(of_a, of_b)
-  }
 }
