@@ -1,7 +1,12 @@
 # Notes
 
 ## Open questions
-None.
+- **May `copy A` know which words are the author's?** Its ticket asks for the book "that has kept the
+  most of the author's words". Only the hidden original can tell a misreading or a wrong guess from
+  a true word, so it would decide what the scribe writes, and the receipt would give away which book
+  is truer. Rule 1 forbids that, and the ticket doesn't lift it. So `copy A` takes the book with the
+  most words that can be read, right or wrong. That's the ticket's book unless one on the shelf has
+  a wrong word. To go by true words, rule 1 and SPEC.md would need an exception.
 
 ## Rules that must always hold
 1. A scribe works only from the books at hand, and never from the hidden original.
@@ -19,12 +24,16 @@ None.
     home.
 11. Which chores are ordered, and when `wait` stops, depend only on what the player can see, never
     on which words are true.
+12. `copy A` leaves the game exactly as naming the chosen book would. If it's refused, it costs
+    nothing and changes nothing.
 
 ## Other rules that a player would notice
 - The author's own book of each work can be read like any other, and decays like any other. The
   original itself is printed only at the end, beside the best single book.
 - An order that names no scribe goes to the free one who suits it best, even if only a hasty one
   could afford the copy, and is then refused. So are the steward's.
+- When none of a work's books is on the shelf, `copy A` says so before any complaint about the
+  scribe, even one who doesn't exist, or the parchment. Only `copy` takes a letter for a book.
 - An order is carried out at once, and can't be undone. A book serves one job in a decade, and a new
   copy can't be used until the next.
 - At home, a book falls apart within 20 decades, and sooner for each use and mishap. Repairs restore
