@@ -32,6 +32,9 @@ pub data Book { cells: List<Cell>, origin: Origin, sources: List<Int> = [] }
 
 pub fn Book.page(self) -> List<Reading> { @cells.map(cell => cell.reading()) }
 
+// The words that can be read, whether they're right or wrong.
+pub fn Book.legible_words(self) -> Int { @page().count(reading => reading is :word(_)) }
+
 pub fn Book.hole_count(self) -> Int { @cells.count(cell => cell.reading() == :hole) }
 
 // A book's number is its position in `books`. The original exists only in proofs, so no code that

@@ -121,6 +121,13 @@ pub fn Library.survivors(self, work: Int) -> List<BookId> {
   @all_books(work).filter(id => @volumes[id].place is not :lost(_, _))
 }
 
+// The work's best book to copy, as far as anyone in the library can tell. Holes and skips count
+// against a book, but wrong words can't, since only the original would show them.
+pub fn Library.fullest_on_shelf(self, work: Int) -> BookId? {
+  on_shelf = @all_books(work).filter(id => @volumes[id].place == :shelf)
+  on_shelf.max_by(id => @book(id).legible_words())
+}
+
 pub fn Library.is_lending_to(self, house: House) -> Bool {
   @volumes.any((_, volume) => volume.place is :lent(borrower, _) and borrower == house)
 }

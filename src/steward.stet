@@ -1,6 +1,6 @@
 // Gives orders when the player would rather not. He keeps the shelves full, but never compares
 // or mends books, so a player who does can beat him.
-import ./library { BookId, Library, Order, Receipt, Task }
+import ./library { Library, Order, Receipt, Task }
 
 // He copies a work once even its newest book is this worn.
 const worrying_wear = 35
@@ -23,17 +23,12 @@ fn wishes(game: Library) -> List<Task> {
   for work in 0..game.families.size {
     survivors = game.survivors(work)
     least_wear = survivors.map(id => game.volumes[id].wear).min() else continue
-    at_hand = survivors.filter(id => game.volumes[id].place == :shelf)
-    fullest = at_hand.max_by(id => legible_words(game, id)) else continue
+    fullest = game.fullest_on_shelf(work) else continue
     if least_wear >= worrying_wear { copies.push((least_wear, :copying(fullest))) }
-    for id in at_hand {
-      if id != fullest { loans.push(:lending(id, :fulda)) }
+    for id in survivors {
+      if id != fullest and game.volumes[id].place == :shelf { loans.push(:lending(id, :fulda)) }
     }
   }
 
   copies.sorted_by(((wear, _)) => -wear).map(((_, task)) => task) + loans
-}
-
-fn legible_words(game: Library, id: BookId) -> Int {
-  game.book(id).page().count(reading => reading is :word(_))
 }

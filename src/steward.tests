@@ -1,5 +1,6 @@
 import random
 import ./ending
+import ./library { BookId }
 import ./sayings
 
 // A careful player checks each new copy against its parent, and fills the newest book's holes from
