@@ -26,10 +26,11 @@ marks (`*so*`, `___` and `[...]`) may not play well.
 | Type | To |
 |-|-|
 | `copy A1` | make a new book, which costs parchment and inherits A1's mistakes |
+| `copy A` | the same, from the best of A's books on the shelf |
 | `compare A2 A1 A3` | correct A2 from one or more other books: most books win, and a tie goes to A1 |
 | `mend A1` | fill a book's holes by guesswork |
 | `lend A1 Fulda` | send a book away: Fulda pays in parchment, Iona in a copy, and Toledo keeps it dry |
-| `copy A1 by Odo` | choose the scribe, for any of those four |
+| `copy A1 by Odo` | choose the scribe, for any of those |
 | `next`, `next 3` | let decades pass |
 | `auto`, `auto 3` | the same, while a steward gives the orders |
 | `tend A C`, `tend all`, `tend none` | have spare scribes check these works and lend their old books; `tend` alone shows the list |
@@ -39,6 +40,10 @@ marks (`*so*`, `___` and `[...]`) may not play well.
 
 The steward saves just under half of the words. Check a new copy against its parent while you still
 have both, and you'll do much better.
+
+`copy A` takes the book that has lost the fewest words to holes and skips, and of equals the oldest.
+Nobody in the library can see the original, so a misreading or a guess counts like any other word.
+If you trust another book more, name it.
 
 Where two books' skips could be the same one, comparing takes nothing from that passage, unless
 another book in the order has all of it. In judging that, a word and one that it could be misread as
@@ -52,8 +57,8 @@ Leave the chores to your spare scribes, and just decide what to copy. Start `tmp
 and type:
 
     tend all
-    copy A1
-    copy B1
+    copy A
+    copy B
     wait
 
 The scribes check both new books, and in 820 the game stops, with this below the shelf:
@@ -61,9 +66,9 @@ The scribes check both new books, and in 820 the game stops, with this below the
     Tended: A, B, C, D, E.
     C needs copying.
 
-Type `copy C1`, then `wait` again, and go on like that, copying the newest book of each work that
-asks for it. There isn't parchment for everything, so to give up on a work, name the others, as in
-`tend A B D`. `wait` stops for three things:
+Type `copy C`, then `wait` again, and go on like that, copying each work that asks for it. There
+isn't parchment for everything, so to give up on a work, name the others, as in `tend A B D`. `wait`
+stops for three things:
 
 | It says | When |
 |-|-|

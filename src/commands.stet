@@ -62,7 +62,7 @@ pub fn parse(line: Str, library: Library) -> Command {
 
 fn parse_task(words: [Str], library: Library) -> Task {
   match words {
-    ["copy", book] => :copying(find_book(book, library))
+    ["copy", name] => :copying(find_book_to_copy(name, library))
     ["copy", ..] => fail misunderstood("Name one book to copy, as in: copy A1")
     ["compare", book, _, ..] => {
       :comparing(find_book(book, library), words[2..].map(other => find_book(other, library)))
@@ -102,6 +102,13 @@ fn parse_tend(names: [Str], library: Library) -> Command {
 fn parse_decades(word: Str) -> Decades {
   count = word.to_int() else fail misunderstood("Give a number of decades, as in: next 3")
   Decades.of(count) else fail misunderstood("Time only goes forward, by a decade or more.")
+}
+
+// A work's letter stands for its fullest book on the shelf.
+fn find_book_to_copy(word: Str, library: Library) -> BookId {
+  work = find_work(word, library) else return find_book(word, library)
+  library.fullest_on_shelf(work)
+    else fail misunderstood("No book of {shelfmarks.of_work(work)} is on the shelf.")
 }
 
 fn find_book(word: Str, library: Library) -> BookId {

@@ -16,6 +16,7 @@ const introduction = """
 const help = """
   Each scribe does one job in a decade. Add "by Odo" to choose who does it.
     copy A1           Make a new book from parchment. It inherits A1's mistakes.
+    copy A            The same, from the best of A's books on the shelf.
     compare A2 A1 A3  Correct A2 from one or more other books. They fill its gaps.
                       Where they differ, most books win, and a tie goes to A1.
     mend A1           Fill the holes in A1 by guesswork.

@@ -179,3 +179,12 @@ test "the help has tend and wait below auto" {
       read A1
     """)
 }
+
+test "the help has copy A below copy A1" {
+  var sitting = start(1).0
+  expect sitting.reply_to("help")[0].contains("""
+    It inherits A1's mistakes.
+      copy A            The same, from the best of A's books on the shelf.
+      compare A2
+    """)
+}
