@@ -1,5 +1,6 @@
-// A slow model of `tend` and `wait`: a player who reads only what the game prints, types each chore
-// himself, and passes one decade at a time. He shares no code with tending.stet, and mustn't.
+// A slow model of `tend`, `wait` and `copy A`: a player who reads only what the game prints, types
+// each chore himself, passes one decade at a time, and picks his own books to copy. He shares no
+// code with tending.stet or `fullest_on_shelf`, and mustn't.
 import random
 import ./ending
 import ./random_play { some_command, start }
@@ -154,6 +155,59 @@ test "a game with tend and wait is the game of a player who does it all by hand"
 
     expect sitting.game.year == player.sitting.game.year
     expect sitting.game.volumes == player.sitting.game.volumes
+  }
+
+  expect ending.report(sitting.game, originals) == ending.report(player.sitting.game, originals)
+}
+
+// Reads each of the work's books on the shelf, and names the first that has the most words.
+fn Player.pick_book(edit self, work: Str) -> Text? {
+  shelf = @look()
+  var best: Text? = none, most = -1
+  for book in shelf.rows[work].books {
+    if not book.is_on_shelf() { continue }
+    page = @sitting.reply_to("read {book.name}").join(" ")
+    count = page.words().list()[1..].count(word => word != "___")
+    if count > most {
+      best = book.name
+      most = count
+    }
+  }
+
+  best
+}
+
+test "a game with copy A is the game of a player who reads the books and names one" (seed: u16) {
+  set_time_limit(120s)
+  (opened, originals) = start(seed)
+  var sitting = copy opened, player = Player { sitting: opened }, rng = random.new(seed)
+  while not sitting.is_over() {
+    work = ["A", "B", "C", "D", "E"][rng.below(5)]
+    scribe = if rng.below(2) == 0 {
+      ""
+    } else {
+      " by {sitting.game.desks[rng.below(3)].scribe.name}"
+    }
+
+    // He tries his order on a spare game, so that his own never sees one that's refused.
+    var trial = copy player.sitting
+    expected: List<Text> = match player.pick_book(work) {
+      some(name) => trial.reply_to("copy {name}{scribe}")
+      none => ["No book of {work} is on the shelf."]
+    }
+
+    if expected[0].contains("The new book is") { player.sitting = trial }
+    expect sitting.reply_to("copy {work}{scribe}") == expected
+    expect sitting.game.volumes == player.sitting.game.volumes
+    expect sitting.reply_to("shelf") == player.sitting.reply_to("shelf")
+
+    command = match rng.below(30) {
+      0 => "tend all"
+      1 => "tend none"
+      else => some_command(sitting.game, edit rng)
+    }
+
+    expect sitting.reply_to(command) == player.sitting.reply_to(command)
   }
 
   expect ending.report(sitting.game, originals) == ending.report(player.sitting.game, originals)

@@ -578,6 +578,15 @@ test "copy A passes over books that are on loan or lost" with scenarios {
   with_tool(() => expect_replies(three_works, 11, orders, replies))
 }
 
+test "copy A can't tell a misreading from the author's word" with scenarios {
+  orders = "copy A1 by Alcuin\nnext 5\nread A1\nread A2\ncopy A\n"
+  with_tool(() => expect_game("The LORD is my shepherd\n", 425, orders, [
+    "A1  The LORD ___ my shepherd",
+    "A2  The LARD is my shepherd",
+    "Dunstan copies A2 onto 1 leaf. The new book is A3.",
+  ]))
+}
+
 test "a first game goes as the README says" with scenarios {
   with_tool(() => {
     orders = "tend all\ncopy A\ncopy B\nwait\ncopy C\nwait\ncopy D\nquit\n"
