@@ -23,6 +23,14 @@ for passages in long many; do
   grep -q 'needs copying\.$' out
 done
 
+# A work's letter gives the same game as its book's name, for the longest work and for the last.
+for game in 'long A' 'many GJH'; do
+  set -- $game
+  printf 'next 5\ncopy %s\nnext\n' "$2" | "$PROGRAM" $1 --seed 1 > out
+  grep -q "The new book is ${2}2\." out
+  printf 'next 5\ncopy %s1\nnext\n' "$2" | "$PROGRAM" $1 --seed 1 | cmp - out
+done
+
 # All 5,000 works can be named one by one.
 echo 'tend all' | "$PROGRAM" many --seed 1 > out
 sed -n '/^Tended:/,/\.$/p' out | tr -d '.\n' | sed 's/^Tended:/tend/' > orders
