@@ -2,11 +2,12 @@
 
 ## Open questions
 - **May `copy A` know which words are the author's?** Its ticket asks for the book "that has kept the
-  most of the author's words". Only the hidden original can tell a misreading or a wrong guess from
-  a true word, so it would decide what the scribe writes, and the receipt would give away which book
-  is truer. Rule 1 forbids that, and the ticket doesn't lift it. So `copy A` takes the book with the
-  most words that can be read, right or wrong. That's the ticket's book unless one on the shelf has
-  a wrong word. To go by true words, rule 1 and SPEC.md would need an exception.
+  most of the author's words". Counting those takes the hidden original, which would then decide
+  what the scribe writes, and the receipt would give away which book is truer. Rule 1 forbids that,
+  and the ticket doesn't lift it. So `copy A` takes the book with the most words that can be read,
+  right or wrong. That's the ticket's book unless one on the shelf has a misreading or a wrong guess.
+  It doesn't reason from the family tree, as a player might. To go by true words, rule 1 and SPEC.md
+  would need an exception.
 
 ## Rules that must always hold
 1. A scribe works only from the books at hand, and never from the hidden original.

@@ -124,6 +124,12 @@ is only tested, and has the limit that's given above.
   twentieth of the wear that destroys a book. A lost book stays lost.
 - Looking at things changes nothing in the game, not even its luck.
 
+**The choice for `copy A` goes only by the pages on the shelf.** It's a book of that work that's on
+the shelf, if there is one. No other there has more words that can be read, and of equals it's the
+oldest. From shelves that read alike the same book is chosen, whatever the original says, whoever
+wrote each word, and however worn or checked the books are. That the command then orders a copy of
+that book is only tested.
+
 **Chores keep to their job.**
 - `next` and `wait` give no orders but comparisons and loans to Fulda, for tended works, naming no
   scribe. `tend` itself changes nothing in the library.
@@ -153,4 +159,6 @@ books exist.
 - That the right chores get done, that `wait` stops when it should, and that such a game ends as if
   it had been typed by hand. Tests play random games beside a player who reads only what's printed,
   and types every chore himself.
+- That `copy A` plays just as naming its book would, and is refused when no book is on the shelf.
+  Tests play random games beside a player who reads each book and names one himself.
 - When a game ends, and that careful play beats the steward.

@@ -3,7 +3,7 @@
 // histories and all the other books may differ. What he writes is the same in both.
 part of families
 
-spec fn read_alike(a: Book, b: Book) -> Bool {
+pub spec fn read_alike(a: Book, b: Book) -> Bool {
   a.cells.size == b.cells.size
     and every place in 0..a.cells.size { a.cells[place].reading() == b.cells[place].reading() }
 }

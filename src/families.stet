@@ -33,7 +33,11 @@ pub data Book { cells: List<Cell>, origin: Origin, sources: List<Int> = [] }
 pub fn Book.page(self) -> List<Reading> { @cells.map(cell => cell.reading()) }
 
 // The words that can be read, whether they're right or wrong.
-pub fn Book.legible_words(self) -> Int { @page().count(reading => reading is :word(_)) }
+pub fn Book.legible_words(self) -> Int {
+  claim result == @cells.count(cell => cell is not :hole(_) | :changed(:skip, _, _))
+
+  @page().count(reading => reading is :word(_))
+}
 
 pub fn Book.hole_count(self) -> Int { @cells.count(cell => cell.reading() == :hole) }
 

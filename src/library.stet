@@ -124,8 +124,51 @@ pub fn Library.survivors(self, work: Int) -> List<BookId> {
 // The work's best book to copy, as far as anyone in the library can tell. Holes and skips count
 // against a book, but wrong words can't, since only the original would show them.
 pub fn Library.fullest_on_shelf(self, work: Int) -> BookId? {
+  claim if result is some(best) { best.work == work and @is_on_shelf(best) }
+
+  // No book on the shelf is passed over for none, for one with fewer words, or for a newer equal.
+  claim every number, book in @families[work].books {
+    if @is_on_shelf(BookId { work, number }) {
+      result is some(best)
+        and book.legible_words() <= @book(best).legible_words()
+        and (best.number <= number or book.legible_words() < @book(best).legible_words())
+    }
+  }
+
   on_shelf = @all_books(work).filter(id => @volumes[id].place == :shelf)
   on_shelf.max_by(id => @book(id).legible_words())
+}
+
+// The same books of this work are on both shelves, and they read alike. The originals may differ,
+// and so may the words' histories, the books' wear and checks, and all the books that are
+// elsewhere.
+spec fn shelves_read_alike(a: Library, b: Library, work: Int) -> Bool {
+  0 <= work < min(a.families.size, b.families.size)
+    and a.families[work].books.size == b.families[work].books.size
+    and every number, book in a.families[work].books {
+      id = BookId { work, number }
+      a.is_on_shelf(id) == b.is_on_shelf(id)
+        and if a.is_on_shelf(id) { families.read_alike(book, b.families[work].books[number]) }
+    }
+}
+
+pub proof fn choosing_is_blind(a: Library, b: Library, work: Int) {
+  require shelves_read_alike(a, b, work)
+  claim if a.fullest_on_shelf(work) returns in_a and b.fullest_on_shelf(work) returns in_b {
+    in_a == in_b
+  }
+
+  prove every number, book in a.families[work].books {
+    if a.is_on_shelf(BookId { work, number }) {
+      book.page() == b.families[work].books[number].page()
+    }
+  }
+
+  prove every number, book in a.families[work].books {
+    if a.is_on_shelf(BookId { work, number }) {
+      book.legible_words() == b.families[work].books[number].legible_words()
+    }
+  }
 }
 
 pub fn Library.is_lending_to(self, house: House) -> Bool {
