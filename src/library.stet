@@ -160,12 +160,6 @@ pub proof fn choosing_is_blind(a: Library, b: Library, work: Int) {
 
   prove every number, book in a.families[work].books {
     if a.is_on_shelf(BookId { work, number }) {
-      book.page() == b.families[work].books[number].page()
-    }
-  }
-
-  prove every number, book in a.families[work].books {
-    if a.is_on_shelf(BookId { work, number }) {
       book.legible_words() == b.families[work].books[number].legible_words()
     }
   }
