@@ -49,7 +49,7 @@ Where two books' skips could be the same one, comparing takes nothing from that 
 another book in the order has all of it. In judging that, a word and one that it could be misread as
 count as alike. But pages can't always tell. A shared omission can still be undone if the passage
 has a wrong guess, more than one hole, or a word that was misread beyond recognition, or if a
-book has another skip just before it.
+book has another skip in it or just before it.
 
 ### Your first game
 
@@ -92,26 +92,27 @@ Chores are ordinary orders, with the usual wear and risk, but never spend parchm
 **A scribe works only from the books at hand.**
 - He uses just the books that his order names, and those are on the shelf. The monk of Iona copies
   the book that he was lent, and only if it gets home. Nobody else copies, compares or mends.
-- With the same luck, he writes the same words from pages that have the same words, holes and skips
-  at the same places, whatever the original and the other books say, and whoever wrote each word.
-  That a copyist or a mender can't tell where the skips are is only tested. A scribe who compares
-  does use them, to line the books up.
+- What he writes depends only on his luck, and on the words, holes and skips in those books. The
+  original, the other books, and who wrote each word make no difference. A scribe who compares knows
+  where the skips are, to line the books up. That a copyist or a mender doesn't is only tested.
 
 **Every changed word traces to one act.**
 - Every word in every book is the author's own word for that place, or else carries one act of
   copying or repair. Every skip carries its act, and every hole its mishap. A copyist's misreading
   always differs from the word that he saw.
-- A new copy differs from its parent only at places that name this copy's scribe, year and book.
+- Wherever a new copy differs from its parent, the change is put down to its scribe, year and book.
   However far a copyist's slip spreads, it names the scribe and year of the book it was made in.
-- Mending changes only holes, and signs each guess. An order changes no book but the one that it
-  mends or corrects. Time changes no word: it only makes holes, in books that are at home.
-- The ending's account of a work covers each changed word, skip and hole of its best book once,
-  with that place's own cause. How a cause is worded is only tested.
+- Mending changes only holes, and each guess is put down to the mender. An order changes the words of
+  no book but the one that it mends or corrects. Time only makes holes, in books that are at home.
+- The ending's account of a work covers each changed word, skip and hole of its best book once. That
+  it quotes the right words, and names the right cause, scribe, book and year, is only tested.
 
 **Comparing can't undo a mistake that the books share at the same place.** It writes nothing that
-isn't at that place in one of the books that the order names. Where words repeat, skips at different
-places can leave the same text. That comparing leaves those alone, even if a word there was misread,
-is only tested, and has the limit that's given above.
+isn't at that place in one of the books that the order names. Two other rules are only tested:
+- Most books win, and a tie goes to the second book named. This can go wrong today where two of the
+  books have skips that could be the same one: see REVIEWS.md.
+- Books that left out the same words at different places, as when each drops one "holy" of four, don't
+  get them back from each other. The exceptions are under [Playing](#playing).
 
 **Parchment, scribes and books are spent fairly.**
 - A copy costs the leaves that its work takes in that hand, out of parchment that the library has.
@@ -120,28 +121,27 @@ is only tested, and has the limit that's given above.
   for it. One that names nobody is, if someone's free and every free scribe could do it. Which of
   them gets it is only tested.
 - In 800, any one work can be copied by any scribe as the first order.
-- A job ties up its scribe and its books, and wears those books. Each decade at home adds at least a
-  twentieth of the wear that destroys a book. A lost book stays lost.
-- Looking at things changes nothing in the game, not even its luck.
+- A job ties up its scribe and its books, and wears those books. No book survives twenty decades in a
+  row at home, and a lost book stays lost.
+- Looking at things changes nothing in the library, not even its luck.
 
-**The choice for `copy A` goes only by the pages on the shelf.** It's a book of that work that's on
-the shelf, if there is one. No other there has more words that can be read, and of equals it's the
-oldest. From shelves that read alike the same book is chosen, whatever the original says, whoever
-wrote each word, and however worn or checked the books are. That the command then orders a copy of
-that book is only tested.
+**The choice for `copy A` goes only by the pages on the shelf.** Of A's books on the shelf, it's the
+one with the most words that can be read, right or wrong, and of equals the oldest. So it may not be
+the truest. The original, who wrote each word, and a book's wear and checks make no difference. That
+the command then orders a copy of that book is only tested.
 
 **Chores keep to their job.**
 - `next` and `wait` give no orders but comparisons and loans to Fulda, for tended works, naming no
   scribe. `tend` itself changes nothing in the library.
 - A decade's chores spend no parchment, don't change or move an untended work's books, and never send
   away a work's last book at home.
-- A work's chores are chosen from just its books' places, their condition as the shelf words it, and
-  which of them are checked. Whether it stops a `wait` also goes by the year, the parchment and the
-  cost of a copy, but never by the words. Keeping track of which books are checked is only tested.
+- Chores are chosen from a list that shows only what you can see: where each book is, its condition
+  as the shelf words it, and whether it's checked. Whether a work needs you goes only by that list,
+  the year, the parchment and the cost of a copy. That the chores and `wait` go by nothing else, and
+  that the right books count as checked, is only tested.
 
-**The ending shows the best survivor.** The book that's chosen isn't lost, no surviving book has
-more true words, and of equals it's the oldest. Its lines are in the work's report. Whether two
-spellings count as the same word is only tested.
+**The ending picks the best survivor.** If a work has a surviving book, it picks the one with the most
+true words, and of equals the oldest. Which words count as true is only tested.
 
 The proofs start from a command that has been understood, and stop short of the printed page. They
 don't rule out a crash: many indexes and sums are checked as the game runs, such as that an order's
