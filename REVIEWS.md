@@ -74,3 +74,73 @@ These are gaps that README.md or NOTES.md names, so they aren't counted as bugs.
 3. **A line of the player's text that starts with `# ` can vanish without a word.** A file that ends
    with the two lines `Count the` and `# of sheep` gives the work "Count the". The second line is taken
    for a title with no passage, and dropped.
+
+## 2027-01-08, a second review, at c4284ed
+
+Three small bugs were found, all in the player's own texts, by reading the ending's account of them.
+These showed no other:
+- 1,500 games of random orders, reading every book at home after each step. The receipts, the news,
+  the shelf's holes, the loans' dates and `read A` agreed with the books. So did the ending's words,
+  causes, scribes, books, years and counts. Comparing books that read the same never changed one.
+- Two-book comparisons of hasty copies, on 20,000 seeds of sayings and 90,000 games with refrains.
+- Files that are cut short, linked, piped in or replaced during play, the same passage twice, the
+  game's output as its orders and as its passages, and Ctrl-D at a terminal.
+- Lone CRs, Chinese and the game's own marks. None crashed, and the owner has said that they needn't
+  play well.
+
+### Bug: in Turkish, a word that differs only by its capital counts as a mistake
+
+Put `İyi dost kara günde belli olur, iyi söz tatlı olur.` in a file. With `--seed 0`, type
+`copy A1 by Alcuin`, `read A`, `next 15` and `quit`.
+
+**The right answer:** "İyi" is "iyi" with a capital, so one is no misreading of the other. NOTES.md
+says that capitals don't count toward a true word, and that a lucky guess does.
+
+**What it did:** `read A` marks a difference at "iyi". The ending says
+`"iyi" → "i̇yi": misread by Alcuin`, and counts 6 true words where there are 7. The second spelling
+has a stray U+0307, a dot over the dotted i. With `--seed 377`, `next 8`, `mend A1` and `quit`, a right
+guess at "iyi" is spelled that way too, and counted as wrong.
+
+### Bug: a soft hyphen gets a scribe blamed for a word that he spelled rightly
+
+Web pages and e-books leave this invisible mark where a word may be broken. Make a file with
+`printf 'Get wis\302\255dom, and with wisdom get understanding.\n'`. With `--seed 1`, type
+`copy A1 by Alcuin`, `read A`, `next 15` and `quit`.
+
+**The right answer:** "wisdom," is true. The mark is no part of its spelling, any more than the
+zero-width spaces that the game drops.
+
+**What it did:** `read A` marks a difference. The ending says `"wisdom," → "wisdom,": misread by Alcuin`,
+with the mark in the first, and counts 3 true words where there are 4.
+
+### Bug: an emoji can be "guessed rightly" as a blank
+
+Put `I ❤️ the ☀️` in a file. Both emoji end in U+FE0F, as keyboards type them. With `--seed 4`, type
+`next 8`, `mend A1` and `quit`.
+
+**The right answer:** the mender writes a word from the page, and it's true only if it's the heart.
+
+**What it did:** he writes U+FE0F alone, which can't be seen. The heart is gone, but the ending calls it
+"guessed rightly", and says `True words: 4 of 4 (100%)`.
+
+### For the owner to decide
+
+These follow a rule or a gap that README.md or NOTES.md names, so they aren't counted as bugs.
+
+1. **A chore can overwrite a perfect book with a mender's guesses.** With `--seed 378`, type `copy A1`,
+   `next 6`, `mend A1`, `tend A`, `next 2` and `quit`. The player is told that 22 of A1's words are
+   guesses. Then, as a chore, "Anselm corrects 22 words in A2", and A2 falls from 40 true words of 40
+   to 18, for good. The newest book is checked against the older, and a tie goes to the older. Over
+   seeds 0 to 499, these orders spoiled 57 of 118 perfect copies. Nothing warns that mending and
+   tending clash.
+2. **Different skips that are only near each other aren't filled either.** With `--seed 897`, type
+   `copy A1 by Bede`, `next`, `copy A1 by Bede`, `next`, `read A` and `compare A2 A3`. A2 lacks "to the
+   farmer as the flood comes", which A3 has. A3's own skip starts two words later. Alcuin "finds nothing
+   to correct", though the help says that other books fill the gaps. Skips that touch would read the
+   same, so this may be wanted. But `read A` shows them apart, and README.md excepts only skips that
+   could be the same one.
+3. **One ordinary misreading in each book can undo an omission that they share.** Use the first review's
+   file, with `It is so.` four times as its first passage, `--seed 16575`, and the orders of item 2.
+   Both books have three repeats, with no hole, guess or other skip. A2 has "it" for one "is", and A3
+   has "was" for another. A2 gets the fourth repeat back. README.md's "misread beyond recognition" only
+   loosely covers this, since each word is a plain lookalike of "is".
