@@ -71,12 +71,17 @@ test "seed 3 gives the game that's in the README" with scenarios {
   })
 }
 
-// Plays a game with the player's own text, and checks that it prints these lines, in this order.
-fn expect_game(text: Str, seed: Int, orders: Str, lines: [Str]) {
-  write_file("own", text)
-  result = run_command("own --seed {seed}", input: orders)
+// Plays a game, and checks that it prints these lines, in this order.
+fn expect_lines(args: Str, orders: Str, lines: [Str]) {
+  result = run_command(args, input: orders)
   expect result.exit_code == 0
   expect result.stdout.lines().filter(line => lines.has(line)) == lines
+}
+
+// The same, with the player's own text.
+fn expect_game(text: Str, seed: Int, orders: Str, lines: [Str]) {
+  write_file("own", text)
+  expect_lines("own --seed {seed}", orders, lines)
 }
 
 const sanctus = "# Sanctus\nHoly holy holy holy is the Lord\n\nKyrie eleison\n\nAlleluia\n\nAmen\n"
@@ -598,4 +603,11 @@ test "a first game goes as the README says" with scenarios {
     by_name = "tend all\ncopy A1\ncopy B1\nwait\ncopy C1\nwait\ncopy D1\nquit\n"
     expect run_command("--seed 3", input: by_name).stdout == printed
   })
+}
+
+test "a chore doesn't overwrite a perfect copy with a mender's guesses" with scenarios {
+  with_tool(() => expect_lines("--seed 378", "copy A1\nnext 6\nmend A1\ntend A\nnext 2\n", [
+    "Eadfrith guesses 22 missing words in A1.",
+    "     40 of 40 words are true: the best",
+  ]))
 }
