@@ -40,22 +40,42 @@ fn read_shelf(lines: [Text]) -> Shelf {
   Shelf { parchment, rows }
 }
 
-type Player { sitting: Session, checked: Set<Text> = Set() }
+type Player {
+  sitting: Session,
+  checked: Set<Text> = Set(),
+  copies_since_mending: Map<Text, List<Text>> = Map(),  // It has a key for each mended book.
+}
 
 fn Player.look(edit self) -> Shelf { read_shelf(@sitting.reply_to("shelf")) }
 
-// Types a line, and learns from the reply which books were compared or damaged.
+// Types a line, and learns from the reply which books were compared, damaged, mended or copied.
 fn Player.say(edit self, line: Str) {
   reply = @sitting.reply_to(line).join(" ").replace(",", "").words().list().join(" ")
   if line.starts_with("compare") and reply.contains("correct") {
     @checked.add(line.words().list()[1])
   }
 
+  var parent = ""
   for sentence in reply.split('.') {
     if ["Damp blots", "Mice eat", "Flames char"].any(harm => sentence.contains(harm)) {
       @checked.retain(name => not sentence.words().has(name))
     }
+
+    said = sentence.words().list()
+    if said.last_items(6) is ["guesses", _, "missing", _, "in", book] {
+      @copies_since_mending[book] = []
+    }
+
+    if said.last_items(5) is ["copies", book, "onto", _, _] { parent = book }
+    if said.last_items(5) is ["The", "new", "book", "is", made] { @note_copy(parent, made) }
+    if said.last_items(10) is [book, "is", "back", "from", "Iona", _, _, _, "copy", made] {
+      @note_copy(book, made)
+    }
   }
+}
+
+fn Player.note_copy(edit self, parent: Str, made: Str) {
+  if edit @copies_since_mending.get(parent) is some(copies) { copies.push(made) }
 }
 
 fn Player.do_chores(edit self, works: [Text]) {
@@ -66,7 +86,11 @@ fn Player.do_chores(edit self, works: [Text]) {
     if at_hand.size >= 2
         and at_hand[0] == books[books.size - 1].name
         and not @checked.has(at_hand[0]) {
-      @say("compare {at_hand.join(" ")}")
+      witnesses = at_hand[1..].filter(name => {
+        @copies_since_mending.get(name) is not some(copies) or copies.has(at_hand[0])
+      })
+
+      if not witnesses.is_empty() { @say("compare {at_hand[0]} {witnesses.join(" ")}") }
     }
   }
 
