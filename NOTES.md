@@ -27,6 +27,7 @@
     on which words are true.
 12. `copy A` leaves the game exactly as naming the chosen book would. If it's refused, it costs
     nothing and changes nothing.
+13. A chore never uses a mended book to correct another, except a copy made from it since.
 
 ## Other rules that a player would notice
 - The author's own book of each work can be read like any other, and decays like any other. The
@@ -67,6 +68,8 @@
   NONE. Beside other letters, those name the work. The reply to `tend` wraps as the shelf's line does.
 - A new book starts unchecked, even if its parent was checked or it comes from Iona. Mending,
   lending, serving as a witness, and a mishap that takes no word don't change whether it's checked.
+- A book stays mended for good, even once its guesses are lost or corrected. One that only inherited
+  guesses, or took them in a comparison, isn't mended.
 - `wait` takes no number. It stops after every decade in which a tended work still needs copying, and
   doesn't stop for a copy that only a hasty scribe could afford.
 - The game ends early if every book is lost. `quit` or the end of the input ends it too, and prints

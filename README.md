@@ -81,7 +81,9 @@ kinds of chore. They take the works in the order that you named them, and go bef
 
 1. **Check.** If a work's newest book is on the shelf, and is unchecked, it's compared with the work's
    other books there, newest first. A book is checked once a `compare` has named it first, and until
-   it gains a hole.
+   it gains a hole. A book in which `mend` has written a word is left out, unless the newest was
+   copied straight from it, here or at Iona, since it was last mended. If that leaves no other book,
+   there's no check. A `compare` that you type uses every book that you name.
 2. **Lend.** If Fulda is free, it gets the oldest book on the shelf that isn't CRUMBLING, from the
    first work that can spare one because its newest book is checked and at home.
 
@@ -135,10 +137,13 @@ the command then orders a copy of that book is only tested.
   scribe. `tend` itself changes nothing in the library.
 - A decade's chores spend no parchment, don't change or move an untended work's books, and never send
   away a work's last book at home.
+- A chore never uses a mended book to correct another, except a copy made straight from it in a later
+  year. Any book in which a mender's guess was made counts as mended. That the other books are all
+  used is only tested.
 - Chores are chosen from a list that shows only what you can see: where each book is, its condition
-  as the shelf words it, and whether it's checked. Whether a work needs you goes only by that list,
-  the year, the parchment and the cost of a copy. That the chores and `wait` go by nothing else, and
-  that the right books count as checked, is only tested.
+  as the shelf words it, whether it's checked, where it came from and when it was last mended. Whether
+  a work needs you goes only by that list, the year, the parchment and the cost of a copy. That the
+  chores and `wait` go by nothing else, and that the right books count as checked, is only tested.
 
 **The ending picks the best survivor.** If a work has a surviving book, it picks the one with the most
 true words, and of equals the oldest. Which words count as true is only tested.

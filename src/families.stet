@@ -27,8 +27,12 @@ pub fn Cell.reading(self) -> Reading {
 
 pub type Origin = author | copied(parent: Int, scribe: Text, year: Int)
 
-// `sources` are the books that have given it words in a comparison.
-pub data Book { cells: List<Cell>, origin: Origin, sources: List<Int> = [] }
+pub data Book {
+  cells: List<Cell>,
+  origin: Origin,
+  sources: List<Int> = [],   // the books that have given it words in a comparison
+  last_mended: Int? = none,  // the last year in which a mender wrote a word in it
+}
 
 pub fn Book.page(self) -> List<Reading> { @cells.map(cell => cell.reading()) }
 
@@ -55,6 +59,7 @@ pub type Family {
   claim every book in @books { is_traced(book.cells, @original) }
 
   // Nobody is blamed for a slip in a book that he didn't write, or a mender for more than a guess.
+  // The book that he guessed in is known to be mended.
   claim every book in @books {
     every cell in book.cells { blames_fairly(cell, @books) }
   }
@@ -73,7 +78,7 @@ spec fn blames_fairly(cell: Cell, books: [Book]) -> Bool {
       :copying => books[act.book].origin is :copied(_, scribe, year)
         and scribe == act.scribe
         and year == act.year
-      :repair => change is :guess(_) and seen == :hole
+      :repair => change is :guess(_) and seen == :hole and books[act.book].last_mended is not none
     }
   }
 }
@@ -135,10 +140,21 @@ pub fn Family.mend(edit self, number: Int, scribe: Str, year: Int, edit rng: Rng
     cell is :hole(_) or @books[number].cells[place] == cell
   }
 
+  // A mending counts if he writes a word, and not otherwise.
+  claim @books[number].last_mended
+    == if @books[number].cells == old @books[number].cells {
+      old @books[number].last_mended
+    } else {
+      year
+    }
+
   act = Act { job: :repair, scribe, year, book: number }
   changes = scribes.mend(@books[number].page(), edit rng)
-  @books[number].cells = with_changes(@books[number].cells, changes, act)
-  changes.count(change => change is not none)
+  guesses = changes.count(change => change is not none)
+  edit book = @books[number]
+  book.cells = with_changes(book.cells, changes, act)
+  if guesses > 0 { book.last_mended = year }
+  guesses
 }
 
 // Corrects the first of these books against the others, and returns how many places changed. A word
@@ -146,6 +162,7 @@ pub fn Family.mend(edit self, number: Int, scribe: Str, year: Int, edit rng: Rng
 pub fn Family.compare(edit self, compared: [Int], hand: Hand, edit rng: Rng) -> Int {
   require compared.size > 0, compared.all(number => 0 <= number < @books.size)
   claim changes_only(@books, old @books, compared[0])
+  claim @books[compared[0]].last_mended == old @books[compared[0]].last_mended
 
   // He writes nothing that isn't at that place in one of the books.
   claim every place, cell in @books[compared[0]].cells {
@@ -185,6 +202,7 @@ fn Family.pages(self, numbers: [Int]) -> List<List<Reading>> {
 pub fn Family.damage(edit self, mishap: Mishap, edit rng: Rng) -> Int {
   require 0 <= mishap.book < @books.size
   claim changes_only(@books, old @books, mishap.book)
+  claim @books[mishap.book].last_mended == old @books[mishap.book].last_mended
   claim every place, cell in @books[mishap.book].cells {
     cell == old @books[mishap.book].cells[place] or cell == :hole(mishap)
   }

@@ -611,3 +611,11 @@ test "a chore doesn't overwrite a perfect copy with a mender's guesses" with sce
     "     40 of 40 words are true: the best",
   ]))
 }
+
+test "a chore checks a copy against the mended book that it was made from" with scenarios {
+  orders = "next 2\nmend A1\nnext\ncopy A1\ntend A\nnext 2\n"
+  with_tool(() => expect_lines("--seed 10", orders, [
+    "Bede guesses 3 missing words in A1.",
+    "840   Alcuin corrects 12 words in A2.",
+  ]))
+}

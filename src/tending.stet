@@ -1,9 +1,17 @@
 // The chores that spare scribes do for the tended works, and when those works need the player. Both
 // go by what he can see, and never by what a book says.
+import ./families { Origin }
 import ./library { BookId, Condition, Library, Order, Place, Receipt, Task, Volume }
 
 // What the shelf, the receipts and the news have told the player about a book.
-data Entry { id: BookId, place: Place, condition: Condition, is_checked: Bool }
+data Entry {
+  id: BookId,
+  place: Place,
+  condition: Condition,
+  is_checked: Bool,
+  origin: Origin,
+  last_mended: Int?,
+}
 
 // Every book that a work has had, oldest first.
 fn catalog(game: Library, work: Int) -> List<Entry> {
@@ -14,11 +22,20 @@ fn catalog(game: Library, work: Int) -> List<Entry> {
       and book.place == volume.place
       and book.condition == game.condition(book.id)
       and book.is_checked == volume.is_checked
+      and book.origin == game.book(book.id).origin
+      and book.last_mended == game.book(book.id).last_mended
   }
 
   game.all_books(work).map(id => {
     volume = game.volumes[id]
-    Entry { id, place: volume.place, condition: game.condition(id), is_checked: volume.is_checked }
+    Entry {
+      id,
+      place: volume.place,
+      condition: game.condition(id),
+      is_checked: volume.is_checked,
+      origin: game.book(id).origin,
+      last_mended: game.book(id).last_mended,
+    }
   })
 }
 
@@ -32,6 +49,19 @@ fn older_on_shelf(books: [Entry], than: Entry) -> List<Entry> {
 pub fn do_chores(edit game: Library, tended: [Int]) -> List<Receipt> {
   claim game.parchment == old game.parchment
   claim before Library.give(_, order) { is_chore(order, tended) }
+
+  // A mended book corrects no other, except a copy that was made from it since.
+  claim before Library.give(now, order) {
+    if order.task is :comparing(id, witnesses) {
+      every witness in witnesses {
+        if now.book(witness).last_mended is some(mended) {
+          now.book(id).origin is :copied(parent, _, year)
+            and parent == witness.number
+            and year > mended
+        }
+      }
+    }
+  }
 
   // An untended work's books keep their words, their wear and their place.
   claim every id, volume in old game.volumes {
@@ -83,8 +113,16 @@ fn check_for(books: [Entry]) -> Task? {
 
   newest = try surviving(books).last()
   if newest.is_checked or newest.place != :shelf { return none }
-  witnesses = older_on_shelf(books, newest).map(book => book.id).reversed()
-  if witnesses.is_empty() { none } else { :comparing(newest.id, witnesses) }
+  witnesses = older_on_shelf(books, newest).filter(book => may_correct(book, newest))
+  if witnesses.is_empty() { return none }
+  :comparing(newest.id, witnesses.map(book => book.id).reversed())
+}
+
+// A mender's guesses would overwrite good words in any book but a copy that was made from them. A
+// copy from the year of the mending is Iona's, which came home before the mender began.
+fn may_correct(witness: Entry, book: Entry) -> Bool {
+  mended = witness.last_mended else return true
+  book.origin is :copied(parent, _, year) and parent == witness.id.number and year > mended
 }
 
 fn first_loan(game: Library, tended: [Int]) -> Task? {
@@ -150,6 +188,8 @@ spec fn look_alike(a: Library, b: Library, work: Int) -> Bool {
           and volume.place == other.place
           and volume.is_checked == other.is_checked
           and a.condition(id) == b.condition(id)
+          and a.book(id).origin == b.book(id).origin
+          and a.book(id).last_mended == b.book(id).last_mended
       }
     }
 }

@@ -83,3 +83,55 @@ test "a worn work doesn't need copying while its only book is on loan" {
   _ = game.pass_decade()
   expect alarm_for(game, 2) is none
 }
+
+// Gives these orders in a library of one work, a decade apart, and lets the last decade pass too.
+// It takes the first seed with which each can be given, and no book is lost.
+fn library_after(decades: [List<Task>], text: Str = "amen ".repeat(200)) -> Library {
+  for seed in 0..1000 {
+    var game = Library(passages.parse("{text}\n\n".repeat(8)), random.new(seed))
+    for tasks in decades {
+      assign(edit game, tasks) catch _ { break }
+      _ = game.pass_decade()
+    }
+
+    if game.year == 800 + 10 * decades.size and game.survivors(0) == game.all_books(0) {
+      return game
+    }
+  }
+
+  panic("no seed allows those orders")
+}
+
+test "a mended book is left out of a check, unless the book was copied straight from it since" {
+  (decades, check): (List<List<Task>>, Task?) = each(
+    ([[:copying(a1)], [:mending(a1)]], none),
+    ([[], [:mending(a1)], [:copying(a1)]], :comparing(a2, [a1])),
+    ([[], [:mending(a1)], [:copying(a1)], [:mending(a1)]], none),
+    ([[], [:mending(a1)], [:copying(a1)], [:copying(a2)]], :comparing(a3, [a2])),
+    ([[:copying(a1)], [:mending(a2)], [:copying(a1)]], :comparing(a3, [a1])),
+    ([[], [:mending(a1)], [:lending(a1, :iona)], [], [], []], :comparing(a2, [a1])),
+    ([[], [:lending(a1, :iona)], [], [], [], [:mending(a1)]], none),
+  )
+
+  expect check_for(catalog(library_after(decades), 0)) == check
+}
+
+test "a mender who guesses nothing doesn't keep a book out of a check" {
+  game = library_after([[:copying(a1)], [:mending(a1)]], "amen")
+  expect game.book(a1).page() == [:hole] and check_for(catalog(game, 0)) == :comparing(a2, [a1])
+}
+
+test "a book with only a mended one beside it stays unchecked, until the player compares them" {
+  var game = library_after([[:copying(a1)], [:mending(a1)]])
+  expect chores_done(edit game, [0]).is_empty() and not game.volumes[a2].is_checked
+  assign(edit game, [:comparing(a2, [a1])])
+  expect game.volumes[a2].is_checked
+}
+
+test "a mended book can be checked itself, or lent" {
+  var game = library_after([[:copying(a1)], [:mending(a2)]])
+  expect chores_done(edit game, [0]) is [:corrected(id, _)] and id == a2
+  expect loan_for(
+    catalog(library_after([[:copying(a1)], [:mending(a1)], [:comparing(a2, [a1])]]), 0)
+  ) is some(:lending(lent, :fulda)) and lent == a1
+}
