@@ -619,3 +619,32 @@ test "a chore checks a copy against the mended book that it was made from" with 
     "840   Alcuin corrects 12 words in A2.",
   ]))
 }
+
+const three_copies_compared =
+  "copy A1 by Bede\nnext\ncopy A1 by Bede\nnext\ncopy A1 by Alcuin\nnext\n"
+    + "compare A2 A3 A4\nread A2\n"
+
+test "a whole book's mistake doesn't outvote two books whose skips overlap" with scenarios {
+  with_tool(() => expect_lines("--seed 739", three_copies_compared, [
+    "Alcuin corrects 21 words in A2.",
+    "    hunger there is wisdom, and where there is wisdom there is cake.",
+    "│    corrected from A3, A4",
+  ]))
+}
+
+test "a tie goes to the first witness, though only the second is whole" with scenarios {
+  with_tool(() => expect_lines("--seed 14", three_copies_compared, [
+    "Alcuin corrects 6 words in A2.",
+    "    for the monk, one coat for the hare, and one for the flood.",
+    "│    corrected from A3, A4",
+  ]))
+}
+
+test "no word is taken from a passage that no book has whole" with scenarios {
+  text =
+    "Holy holy holy holy is the Lord\n\nKyrie eleison\n\nAlleluia\n\nAmen\n\nGloria\n\nHosanna\n"
+  with_tool(() => expect_game(text, 8564, three_copies_compared, [
+    "Anselm finds nothing to correct in A2.",
+    "A2  Holy holy holy is the Lord",
+  ]))
+}
