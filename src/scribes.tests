@@ -259,6 +259,42 @@ test "a book that lacks nothing fills every gap, whatever the other books lack" 
   expect corrected(pages) == whole
 }
 
+// The word that the help promises: most books win, and a tie goes to the first witness.
+fn voted(readings: [Reading]) -> Reading {
+  written = (readings[1..] + readings[..1]).filter(reading => reading is :word(_))
+  written.max_by(word => written.count(other => other == word)) else readings[0]
+}
+
+test "if any book has no skip, a learned scribe leaves each word as the vote says" (seed: Int) {
+  var rng = random.new(seed)
+  choices = page_of("holy holy holey lord _ - - -")
+  (size, count) = (rng.between(1, 12), rng.between(2, 5))
+  whole = rng.below(count)
+  pages = List.filled_by(count, book => {
+    List.filled_by(size, _ => choices[rng.below(if book == whole { 5 } else { choices.size })])
+  })
+
+  for place, followed in Hand.learned.collate(pages, edit rng) {
+    expect pages[followed][place] == voted(pages.map(page => page[place]))
+  }
+}
+
+test "where each book lacks one holy, nothing is taken from the first skip to the last" (
+  seed: Int,
+) {
+  var rng = random.new(seed)
+  skips = List.filled_by(rng.between(2, 5), _ => rng.below(6))
+  pages = skips.map(skip => {
+    var page = List.filled_by(6, _ => Reading.word(if rng.chance(0.3) { "holey" } else { "holy" }))
+    page[skip] = :skipped
+    page
+  })
+
+  in_order = skips.sorted()
+  followed = Hand.learned.collate(pages, edit rng)
+  expect followed[in_order[0]..in_order[skips.size - 1] + 1].all(book => book == 0)
+}
+
 test "skips that overlap are left alone, and skips that are apart are made good" {
   expect collated(:learned, ["a - - d e", "a b - - e"]) == [0, 0, 0, 0, 0]
   expect collated(:learned, ["a - c d e", "a b c - e"]) == [0, 1, 0, 0, 0]
