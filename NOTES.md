@@ -28,6 +28,7 @@
 12. `copy A` leaves the game exactly as naming the chosen book would. If it's refused, it costs
     nothing and changes nothing.
 13. A chore never uses a mended book to correct another, except a copy made from it since.
+14. If any compared book has no skip at all, a learned scribe leaves each word as the vote says.
 
 ## Other rules that a player would notice
 - The author's own book of each work can be read like any other, and decays like any other. The
@@ -58,6 +59,9 @@
 - Skips that overlap or touch are treated like skips that could be the same one. Two words count as
   alike there if they're common lookalikes or one letter apart. Outside such a passage they're
   corrected like any others, and `read A` never counts them as alike.
+- Any two books in an order can make such a passage, wherever they're named. Where two passages
+  overlap and no book has one of them whole, nothing is taken from the overlap. A book isn't whole
+  anywhere in a passage where it reads like another book whose skip is in a different place.
 - A mistake that spreads by comparison is still put down to the act that first made it. The tree
   shows which books were corrected from which.
 - Capitals and punctuation don't count toward a true word, and a lucky guess does. Of equally good

@@ -45,11 +45,13 @@ have both, and you'll do much better.
 Nobody in the library can see the original, so a misreading or a guess counts like any other word.
 If you trust another book more, name it.
 
-Where two books' skips could be the same one, comparing takes nothing from that passage, unless
-another book in the order has all of it. In judging that, a word and one that it could be misread as
-count as alike. But pages can't always tell. A shared omission can still be undone if the passage
-has a wrong guess, more than one hole, or a word that was misread beyond recognition, or if a
-book has another skip in it or just before it.
+Where two books' skips could be the same one, comparing takes nothing from that passage, unless some
+book in the order has no skip there. Then every book votes as usual, and the winning word is taken
+from the first such whole book that has it, if one does.
+
+In judging skips, a word and one that it could be misread as count as alike. But pages can't always
+tell. A shared omission can still be undone if the passage has a wrong guess, more than one hole, or
+a word that was misread beyond recognition, or if a book has another skip in it or just before it.
 
 ### Your first game
 
@@ -111,8 +113,8 @@ Chores are ordinary orders, with the usual wear and risk, but never spend parchm
 
 **Comparing can't undo a mistake that the books share at the same place.** It writes nothing that
 isn't at that place in one of the books that the order names. Two other rules are only tested:
-- Most books win, and a tie goes to the second book named. This can go wrong today where two of the
-  books have skips that could be the same one: see REVIEWS.md.
+- Most books win, and a tie goes to the second book named. If any of the books has no skip at all, a
+  learned scribe leaves each word as that vote says.
 - Books that left out the same words at different places, as when each drops one "holy" of four, don't
   get them back from each other. The exceptions are under [Playing](#playing).
 

@@ -147,7 +147,8 @@ fn are_same_word(marks: [Mark], a: Int, b: Int) -> Bool {
 
 // Corrects the first page against the others, and returns which page he follows at each place.
 // He can always see that words are missing, but may overlook that two words differ. He takes
-// nothing from a passage that he can't line up.
+// nothing from a passage that he can't line up. Where a whole book lines it up for him, every book
+// votes, and he takes the winning word from a whole one if he can.
 pub fn Hand.collate(self, pages: [List<Reading>], edit rng: Rng) -> List<Int> {
   require pages.size > 0
   proved require every page in pages { page.size == pages[0].size }
@@ -156,10 +157,12 @@ pub fn Hand.collate(self, pages: [List<Reading>], edit rng: Rng) -> List<Int> {
     0 <= followed < pages.size and (followed == 0 or pages[followed][place] is :word(_))
   }
 
-  usable = tangles.leave_out(pages)
+  whole_books = tangles.whole_books(pages)
   List.filled_by(pages[0].size, place => {
-    readings = usable.map(page => page[place])
-    followed = best_attested(readings) else return 0
+    whole = whole_books[place] else return 0
+    readings = pages.map(page => page[place])
+    winner = best_attested(readings) else return 0
+    followed = whole.first_where(book => readings[book].agrees_with(readings[winner])) else winner
     if not readings[0].agrees_with(readings[followed])
         and (readings[0] is not :word(_) or rng.chance(@notice_chance)) {
       followed

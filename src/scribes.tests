@@ -300,6 +300,35 @@ test "skips that overlap are left alone, and skips that are apart are made good"
   expect collated(:learned, ["a - c d e", "a b c - e"]) == [0, 1, 0, 0, 0]
 }
 
+test "where skips overlap, the winning word comes from the first whole book that has it" {
+  expect collated(:learned, ["a - - d e", "a b - - e", "a b c d e", "a b c d e"]) == [0, 2, 2, 0, 0]
+  expect collated(:learned, ["a - - d e", "a b - - e", "a _ c d e", "a b c d e"]) == [0, 3, 2, 0, 0]
+  expect collated(:learned, ["a - - d e", "a b - - e", "a x c d e"]) == [0, 1, 2, 0, 0]
+  expect collated(:learned, ["a _ c d e", "a b - - e", "a - - d e", "a b c d e"]) == [0, 3, 0, 0, 0]
+}
+
+test "a book is whole in a passage even if it has a skip elsewhere, or just beside it" {
+  expect collated(:learned, ["a - - d e f g", "a b - - e f g", "a b c d e - g"])
+    == [0, 2, 2, 0, 0, 0, 0]
+  expect collated(:learned, ["a b - d e", "a - c d e", "a b c - e"]) == [0, 0, 1, 0, 0]
+}
+
+test "nothing is taken from a passage that no book has whole, in whatever order they're named" {
+  var texts: List<Str> = ["a b c d - f", "a b - - - f", "a x c - e f"]
+  texts.swap(0, each(0..3))
+  texts.swap(1, each(1..3))
+  expect collated(:learned, ["a - - d e f"] + texts) == [0, 0, 0, 0, 0, 0]
+}
+
+test "books that each lack a different holy don't count as whole for one another" {
+  (second, third) = each(
+    ("ho - _ ho ho ho end", "ho ho _ ho ho - end"),
+    ("ho - hot ho ho ho end", "ho ho who ho ho - end"),
+  )
+
+  expect collated(:learned, ["ho ho ho - ho ho end", second, third]) == [0, 0, 0, 0, 0, 0, 0]
+}
+
 test "a hole doesn't make a shared omission look like two" {
   expect collated(:learned, ["ho - _ ho ho end", "ho ho ho ho - end"]) == [0, 0, 0, 0, 0, 0]
 }

@@ -11,32 +11,48 @@
 import ./scribes { Reading }
 import ./words
 
-data Stretch { start: Int, end: Int }
+// `reads_alike` is false where the books' skips only overlap or touch, and their words differ.
+data Tangle { start: Int, end: Int, reads_alike: Bool }
 
-// The pages as a scribe can use them. Each says nothing where it's tangled with those before it.
-pub fn leave_out(pages: [List<Reading>]) -> List<List<Reading>> {
+// For each place, the books that are whole in every tangle there, in order. Outside a tangle,
+// that's all of them. It's none where a tangle has no whole book to line the others up by.
+pub fn whole_books(pages: [List<Reading>]) -> List<List<Int>?> {
   require pages.size > 0
-  claim result.size == pages.size
-  claim every book, page in result {
-    page.size == pages[book].size
-      and every place, reading in page { reading == :skipped or reading == pages[book][place] }
+  claim result.size == pages[0].size
+  claim every whole in result {
+    if whole is some(books) {
+      every book in books { 0 <= book < pages.size }
+    }
   }
 
-  var usable = List<List<Reading>>(), combined = copy pages[0]
-  for page in pages {
-    var kept = copy page
-    for tangle in tangles_between(combined, page, allows_misreadings: true) {
-      for place in tangle.start..tangle.end { kept[place] = :skipped }
+  // A book's skip could be anywhere in a tangle that reads alike, so it's whole nowhere in that
+  // one. Otherwise three books that each lack a different "holy" could vouch for one another.
+  var tangles = List<Tangle>()
+  var may_lack = pages.map(page => page.map(reading => not shows(reading)))
+  for later in 1..pages.size {
+    for earlier in 0..later {
+      for tangle in tangles_between(pages[earlier], pages[later], allows_misreadings: true) {
+        tangles.push(tangle)
+        if not tangle.reads_alike { continue }
+        for place in tangle.start..tangle.end {
+          may_lack[earlier][place] = true
+          may_lack[later][place] = true
+        }
+      }
     }
-
-    for place, reading in kept {
-      if combined[place] == :skipped { combined[place] = reading }
-    }
-
-    usable.push(kept)
   }
 
-  usable
+  all_books = List.filled_by(pages.size, book => book)
+  var by_place = List<List<Int>?>.filled(pages[0].size, all_books)
+  for tangle in tangles {
+    whole = all_books.filter(book => not may_lack[book][tangle.start..tangle.end].has(true))
+    for place in tangle.start..tangle.end {
+      so_far = by_place[place] else continue
+      by_place[place] = if whole.is_empty() { none } else { so_far.filter(book => whole.has(book)) }
+    }
+  }
+
+  by_place
 }
 
 // The pages as a reader would set them out. Where one is tangled with an earlier page that reads
@@ -70,8 +86,8 @@ fn move_below(model: [Reading], edit passage: [Reading]) {
   for at, mark in marks { passage[places[at]] = mark }
 }
 
-fn tangles_between(a: [Reading], b: [Reading], allows_misreadings: Bool) -> List<Stretch> {
-  var tangles = List<Stretch>(), start = 0
+fn tangles_between(a: [Reading], b: [Reading], allows_misreadings: Bool) -> List<Tangle> {
+  var tangles = List<Tangle>(), start = 0
   while start < a.size {
     if shows(a[start]) == shows(b[start]) {
       start += 1
@@ -81,7 +97,9 @@ fn tangles_between(a: [Reading], b: [Reading], allows_misreadings: Bool) -> List
     parting = read_on(a[start..], b[start..], allows_misreadings)
     end = start + parting.places
     (in_a, in_b) = (a[start..end], b[start..end])
-    if has_more(in_a, in_b) and has_more(in_b, in_a) { tangles.push(Stretch { start, end }) }
+    if has_more(in_a, in_b) and has_more(in_b, in_a) {
+      tangles.push(Tangle { start, end, reads_alike: parting.reads_alike })
+    }
 
     // The last skip that he passed may be the same as one further on, so he starts again from it.
     last = if parting.may_have_misled { last_skip(in_a, in_b) } else { 0 }
@@ -93,7 +111,7 @@ fn tangles_between(a: [Reading], b: [Reading], allows_misreadings: Bool) -> List
 
 // How long two books are out of step. Lookalikes may have misled the reader if he met some, and the
 // books then turned out to differ.
-data Parting { places: Int, may_have_misled: Bool }
+data Parting { places: Int, reads_alike: Bool, may_have_misled: Bool }
 
 // Reads on from a place that only one book has, until it's safe to line them up again. That takes a
 // place that both have. If they've read the same so far, they also have to have read equally far,
@@ -121,13 +139,18 @@ fn read_on(a: [Reading], b: [Reading], allows_misreadings: Bool) -> Parting {
 
     is_level = read_in_a.size == read_in_b.size
     if (is_level or alike < read_in_both) and shows(a[place]) and shows(b[place]) {
-      return Parting { places: place, may_have_misled: has_met_lookalikes and not is_level }
+      return Parting {
+        places: place,
+        reads_alike: is_level and alike >= read_in_both - 1,  // This place isn't part of it.
+        may_have_misled: has_met_lookalikes and not is_level,
+      }
     }
 
     if allows_misreadings and look_alike(a[place], b[place]) { has_met_lookalikes = true }
   }
 
-  Parting { places: a.size, may_have_misled: false }
+  reads_alike = alike == read_in_a.size and alike == read_in_b.size
+  Parting { places: a.size, reads_alike, may_have_misled: false }
 }
 
 // Where the books last part, after a place that both have. It's 0 if they only part at the start.
