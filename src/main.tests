@@ -648,3 +648,10 @@ test "no word is taken from a passage that no book has whole" with scenarios {
     "A2  Holy holy holy is the Lord",
   ]))
 }
+
+test "copy A prefers a perfect book to one that's full of a mender's guesses" with scenarios {
+  with_tool(() => expect_lines("--seed 48", "copy A1\nnext 6\nmend A1\nnext\ncopy A\n", [
+    "Anselm guesses 16 missing words in A1.",
+    "Anselm copies A2 onto 3 leaves. The new book is A3.",
+  ]))
+}
