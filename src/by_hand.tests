@@ -3,8 +3,10 @@
 // code with tending.stet or `fullest_on_shelf`, and mustn't.
 import random
 import ./ending
+import ./library { Library }
 import ./random_play { some_command, start }
 import ./session { Session }
+import ./shelfmarks { of_book }
 
 // A book as the shelf shows it, such as "A1 worn, 2 holes (Fulda, 840)".
 data Entry { name: Text, words: List<Text> }
@@ -184,7 +186,17 @@ test "a game with tend and wait is the game of a player who does it all by hand"
   expect ending.report(sitting.game, originals) == ending.report(player.sitting.game, originals)
 }
 
-// Reads each of the work's books on the shelf, and names the first that has the most words.
+// How many of a book's words the ending would put down to the mending of that very book. It's the
+// one thing that he looks up, rather than follow each guess through the comparisons.
+fn guesses_made_in(game: Library, name: Str) -> Int {
+  id = game.volumes.keys().first_where(id => of_book(id) == name) else panic("it's on the shelf")
+  game.book(id).cells.count(cell => {
+    cell is :changed(:guess(_), act, _) and act.job == :repair and act.book == id.number
+  })
+}
+
+// Reads each of the work's books on the shelf, and names the first that has the most words, apart
+// from those that a mender guessed in it.
 fn Player.pick_book(edit self, work: Str) -> Text? {
   shelf = @look()
   var best: Text? = none, most = -1
@@ -192,6 +204,7 @@ fn Player.pick_book(edit self, work: Str) -> Text? {
     if not book.is_on_shelf() { continue }
     page = @sitting.reply_to("read {book.name}").join(" ")
     count = page.words().list()[1..].count(word => word != "___")
+      - guesses_made_in(@sitting.game, book.name)
     if count > most {
       best = book.name
       most = count

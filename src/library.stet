@@ -126,17 +126,27 @@ pub fn Library.survivors(self, work: Int) -> List<BookId> {
 pub fn Library.fullest_on_shelf(self, work: Int) -> BookId? {
   claim if result is some(best) { best.work == work and @is_on_shelf(best) }
 
-  // No book on the shelf is passed over for none, for one with fewer words, or for a newer equal.
+  // No book on the shelf is passed over for none, for one that has lost more, or for a newer equal.
   claim every number, book in @families[work].books {
     if @is_on_shelf(BookId { work, number }) {
       result is some(best)
-        and book.legible_words() <= @book(best).legible_words()
-        and (best.number <= number or book.legible_words() < @book(best).legible_words())
+        and words_lost(@book(best), best.number) <= words_lost(book, number)
+        and (best.number <= number
+          or words_lost(@book(best), best.number) < words_lost(book, number))
     }
   }
 
   on_shelf = @all_books(work).filter(id => @volumes[id].place == :shelf)
   on_shelf.max_by(id => @book(id).legible_words())
+}
+
+// A word that a mender guessed in this very book counts as the hole that it filled.
+spec fn words_lost(book: Book, number: Int) -> Int {
+  book.cells.count(cell => match cell {
+    :authentic(_) => false
+    :hole(_) | :changed(:skip, _, _) => true
+    :changed(_, act, _) => act.job == :repair and act.book == number
+  })
 }
 
 // The same books of this work are on both shelves, and they read alike. The originals may differ,
