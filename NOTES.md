@@ -1,14 +1,5 @@
 # Notes
 
-## Open questions
-- **May `copy A` know which words are the author's?** Its ticket asks for the book "that has kept the
-  most of the author's words". Counting those takes the hidden original, which would then decide
-  what the scribe writes, and the receipt would give away which book is truer. Rule 1 forbids that,
-  and the ticket doesn't lift it. So `copy A` takes the book with the most words that can be read,
-  right or wrong. That's the ticket's book unless one on the shelf has a misreading or a wrong guess.
-  It doesn't reason from the family tree, as a player might. To go by true words, rule 1 and SPEC.md
-  would need an exception.
-
 ## Rules that must always hold
 1. A scribe works only from the books at hand, and never from the hidden original.
 2. Every changed word traces to one act of copying or repair, and every hole to one mishap.
@@ -29,6 +20,7 @@
     nothing and changes nothing.
 13. A chore never uses a mended book to correct another, except a copy made from it since.
 14. If any compared book has no skip at all, a learned scribe leaves each word as the vote says.
+15. Chores and `copy A` never go by the original.
 
 ## Other rules that a player would notice
 - The author's own book of each work can be read like any other, and decays like any other. The
@@ -37,6 +29,8 @@
   could afford the copy, and is then refused. So are the steward's.
 - When none of a work's books is on the shelf, `copy A` says so before any complaint about the
   scribe, even one who doesn't exist, or the parchment. Only `copy` takes a letter for a book.
+- A mender's guess that's lost from its book, and then compared back in from a copy, again counts as
+  a hole there for `copy A`. So does one that a comparison has only confirmed.
 - An order is carried out at once, and can't be undone. A book serves one job in a decade, and a new
   copy can't be used until the next.
 - At home, a book falls apart within 20 decades, and sooner for each use and mishap. Repairs restore

@@ -42,8 +42,10 @@ The steward saves just under half of the words. Check a new copy against its par
 have both, and you'll do much better.
 
 `copy A` takes the book that has lost the fewest words to holes and skips, and of equals the oldest.
-Nobody in the library can see the original, so a misreading or a guess counts like any other word.
-If you trust another book more, name it.
+A word that a mender guessed in that very book counts as the hole that it filled, right or wrong.
+Nobody in the library can see the original, so a misreading, a copyist's guess or a guess that came
+from another book counts like any other word. The steward chooses the same way. If you trust another
+book more, name it.
 
 Where two books' skips could be the same one, comparing takes nothing from that passage, unless some
 book in the order has no skip there. Then every book votes as usual, and the winning word is taken
@@ -129,10 +131,11 @@ isn't at that place in one of the books that the order names. Two other rules ar
   row at home, and a lost book stays lost.
 - Looking at things changes nothing in the library, not even its luck.
 
-**The choice for `copy A` goes only by the pages on the shelf.** Of A's books on the shelf, it's the
-one with the most words that can be read, right or wrong, and of equals the oldest. So it may not be
-the truest. The original, who wrote each word, and a book's wear and checks make no difference. That
-the command then orders a copy of that book is only tested.
+**The choice for `copy A` goes only by the pages on the shelf, and where they were mended.** Of A's
+books on the shelf, it's the one with the fewest holes, skipped words and guesses by its own menders,
+and of equals the oldest. So it may not be the truest. The original, who wrote any other word, and a
+book's wear and checks make no difference. That the command and the steward then order a copy of that
+book is only tested.
 
 **Chores keep to their job.**
 - `next` and `wait` give no orders but comparisons and loans to Fulda, for tended works, naming no

@@ -25,6 +25,10 @@ pub fn Cell.reading(self) -> Reading {
   }
 }
 
+pub fn Cell.was_mended_in(self, book: Int) -> Bool {
+  self is :changed(_, act, _) and act.job == :repair and act.book == book
+}
+
 pub type Origin = author | copied(parent: Int, scribe: Text, year: Int)
 
 pub data Book {
@@ -36,11 +40,16 @@ pub data Book {
 
 pub fn Book.page(self) -> List<Reading> { @cells.map(cell => cell.reading()) }
 
-// The words that can be read, whether they're right or wrong.
-pub fn Book.legible_words(self) -> Int {
-  claim result == @cells.count(cell => cell is not :hole(_) | :changed(:skip, _, _))
+// The words that can be read, right or wrong, less those that a mender guessed in this very book,
+// whose number is given.
+pub fn Book.words_kept(self, number: Int) -> Int {
+  claim result == @cells.count(cell => match cell {
+    :authentic(_) => true
+    :hole(_) | :changed(:skip, _, _) => false
+    :changed(_, act, _) => act.job == :copying or act.book != number
+  })
 
-  @page().count(reading => reading is :word(_))
+  @cells.count(cell => cell.reading() is :word(_) and not cell.was_mended_in(number))
 }
 
 pub fn Book.hole_count(self) -> Int { @cells.count(cell => cell.reading() == :hole) }

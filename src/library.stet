@@ -121,44 +121,40 @@ pub fn Library.survivors(self, work: Int) -> List<BookId> {
   @all_books(work).filter(id => @volumes[id].place is not :lost(_, _))
 }
 
-// The work's best book to copy, as far as anyone in the library can tell. Holes and skips count
-// against a book, but wrong words can't, since only the original would show them.
+// The work's best book to copy, as far as anyone in the library can tell. Holes, skips and its
+// own mender's guesses count against a book. Other wrong words can't, since only the original would
+// show them.
 pub fn Library.fullest_on_shelf(self, work: Int) -> BookId? {
   claim if result is some(best) { best.work == work and @is_on_shelf(best) }
 
-  // No book on the shelf is passed over for none, for one that has lost more, or for a newer equal.
+  // No book on the shelf is passed over for none, for one with fewer words, or for a newer equal.
   claim every number, book in @families[work].books {
     if @is_on_shelf(BookId { work, number }) {
       result is some(best)
-        and words_lost(@book(best), best.number) <= words_lost(book, number)
-        and (best.number <= number
-          or words_lost(@book(best), best.number) < words_lost(book, number))
+        and book.words_kept(number) <= @book(best).words_kept(best.number)
+        and (best.number <= number or book.words_kept(number) < @book(best).words_kept(best.number))
     }
   }
 
   on_shelf = @all_books(work).filter(id => @volumes[id].place == :shelf)
-  on_shelf.max_by(id => @book(id).legible_words())
+  on_shelf.max_by(id => @book(id).words_kept(id.number))
 }
 
-// A word that a mender guessed in this very book counts as the hole that it filled.
-spec fn words_lost(book: Book, number: Int) -> Int {
-  book.cells.count(cell => match cell {
-    :authentic(_) => false
-    :hole(_) | :changed(:skip, _, _) => true
-    :changed(_, act, _) => act.job == :repair and act.book == number
-  })
-}
-
-// The same books of this work are on both shelves, and they read alike. The originals may differ,
-// and so may the words' histories, the books' wear and checks, and all the books that are
-// elsewhere.
+// The same books of this work are on both shelves. They read alike, and were mended in the same
+// places. The originals may differ, and so may the rest of the words' histories, the books' wear
+// and checks, and all the books that are elsewhere.
 spec fn shelves_read_alike(a: Library, b: Library, work: Int) -> Bool {
   0 <= work < min(a.families.size, b.families.size)
     and a.families[work].books.size == b.families[work].books.size
     and every number, book in a.families[work].books {
       id = BookId { work, number }
+      other = b.families[work].books[number]
       a.is_on_shelf(id) == b.is_on_shelf(id)
-        and if a.is_on_shelf(id) { families.read_alike(book, b.families[work].books[number]) }
+        and if a.is_on_shelf(id) {
+          families.read_alike(book, other) and every place, cell in book.cells {
+            cell.was_mended_in(number) == other.cells[place].was_mended_in(number)
+          }
+        }
     }
 }
 
@@ -170,7 +166,7 @@ pub proof fn choosing_is_blind(a: Library, b: Library, work: Int) {
 
   prove every number, book in a.families[work].books {
     if a.is_on_shelf(BookId { work, number }) {
-      book.legible_words() == b.families[work].books[number].legible_words()
+      book.words_kept(number) == b.families[work].books[number].words_kept(number)
     }
   }
 }

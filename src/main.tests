@@ -655,3 +655,9 @@ test "copy A prefers a perfect book to one that's full of a mender's guesses" wi
     "Anselm copies A2 onto 3 leaves. The new book is A3.",
   ]))
 }
+
+test "the steward passes over a book that's full of a mender's guesses too" with scenarios {
+  with_tool(() => expect_lines("--seed 48", "copy A1\nnext 6\nmend A1\nnext\nauto 2\n", [
+    "880   Hugo copies E1 onto 3 leaves. The new book is E2. Anselm copies A2 onto 3",
+  ]))
+}
