@@ -661,3 +661,11 @@ test "the steward passes over a book that's full of a mender's guesses too" with
     "880   Hugo copies E1 onto 3 leaves. The new book is E2. Anselm copies A2 onto 3",
   ]))
 }
+
+test "a soft hyphen doesn't get a scribe blamed for a word that he spelled rightly" with scenarios {
+  text = "Get wis\u{ad}dom, and with wisdom get understanding.\n"
+  with_tool(() => expect_game(text, 1, "copy A1 by Alcuin\nread A\n", [
+    "A1  Get wisdom,  and with wisdom get understanding.",
+    "A2  Get kingdom, and with wisdom get understanding.",
+  ]))
+}
