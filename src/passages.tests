@@ -43,11 +43,11 @@ test "files that were joined together keep their titles, despite their byte-orde
 }
 
 const invisible_marks = "\u{feff}\u{200b}\u{2060}\u{61c}\u{200e}\u{200f}\u{202a}\u{202b}\u{202c}"
-  + "\u{202d}\u{202e}\u{2066}\u{2067}\u{2068}\u{2069}"
+  + "\u{202d}\u{202e}\u{2066}\u{2067}\u{2068}\u{2069}\u{ad}"
 
 test "a text reads the same with invisible marks anywhere in it" (seed: Int) {
   var rng = random.new(seed), plain = "", marked = ""
-  pieces: List<Text> = ["#", " ", "\n", "\n\n# ", "amen", "אמן", "."]
+  pieces: List<Text> = ["#", " ", "\n", "\r", "\n\n# ", "amen", "אמן", "."]
   marks = invisible_marks.char_list()
   for _ in 0..20 {
     piece = pieces[rng.below(pieces.size)]
