@@ -48,7 +48,8 @@
   `LARD`. Any other keeps only an opening capital. A guess has one only at the start of a sentence.
 - Seven `#` signs, `##selah` and signs alone on a line are text. Of several titles in a row, the
   last names the passage, and a title with no passage below it is dropped.
-- Direction marks, byte-order marks and zero-width spaces are dropped from a player's passages.
+- Direction marks, byte-order marks, zero-width spaces and soft hyphens are dropped from a player's
+  passages.
 - Books are compared place by place, and scribes never add or reorder words.
 - Skips that overlap or touch are treated like skips that could be the same one. Two words count as
   alike there if they're common lookalikes or one letter apart. Outside such a passage they're

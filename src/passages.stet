@@ -41,6 +41,7 @@ fn without_invisible_marks(text: Str) -> Text {
 table is_invisible_mark(c: Char) -> Bool {
   '\u{feff}'                            => true  // the byte-order mark
   '\u{200b}' or '\u{2060}'              => true  // where a line may break, or may not
+  '\u{ad}'                              => true  // the soft hyphen, where a word may break
   '\u{61c}' or '\u{200e}' or '\u{200f}' => true  // direction marks
   '\u{202a}'..='\u{202e}'               => true  // direction embeddings and overrides
   '\u{2066}'..='\u{2069}'               => true  // direction isolates
