@@ -669,3 +669,18 @@ test "a soft hyphen doesn't get a scribe blamed for a word that he spelled right
     "A2  Get kingdom, and with wisdom get understanding.",
   ]))
 }
+
+const turkish = "İyi dost kara günde belli olur, iyi söz tatlı olur.\n"
+
+test "iyi isn't misread as itself because of an İyi nearby" with scenarios {
+  with_tool(() => expect_game(turkish, 0, "copy A1 by Alcuin\nread A2\n", [
+    "A2  İyi dost kara günde belli olur, iyi söz tatlı olur.",
+  ]))
+}
+
+test "a right guess at iyi from İyi has no stray dot, and is true" with scenarios {
+  with_tool(() => expect_game(turkish, 377, "next 8\nmend A1\n", [
+    `* "iyi": guessed rightly by Gerbert when mending A1, 880.`,
+    "   9 of 10 words are true: the best",
+  ]))
+}
