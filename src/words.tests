@@ -16,6 +16,19 @@ expect look_alike("Holy", "hairy,") and look_alike("mère", "Père")
 expect look_alike("WEIN", "WEISS") and look_alike("WEISS", "wein") and not look_alike("let", "less")
 expect not look_alike("holy", "Holy") and not look_alike("holy", "lord")
 
+test "any capital counts as its one small letter, even if its accents are typed apart" {
+  for code in 0..0x20000 {
+    capital = Char.of(u32(code)) else continue
+    if not unicode.is_upper(capital) { continue }
+    small = unicode.lower_char(capital)
+    expect bare("{capital}a") == "{small}a"
+    expect unicode.nfc(bare(unicode.nfd("{capital}a"))) == unicode.nfc("{small}a")
+  }
+}
+
+expect are_same("ΟΔΟΣ", "οδος")
+expect are_same("Iyi", "iyi") and not are_same("Işık", "ışık")
+
 test "a word is never its own lookalike" (word: Text, nearby: List<Text>) {
   expect not lookalikes(word, nearby + [word]).has(word)
 }
