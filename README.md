@@ -21,7 +21,9 @@ every changed word and the family tree of its books:
 For your own texts, name a UTF-8 file, as in `tmp/main psalms.txt`. Put a blank line between
 passages, and, if you like, a line such as `# Title` above each, with one to six `#` signs.
 Texts without spaces between words, with lines that end in a lone CR, or that hold the game's own
-marks (`*so*`, `___` and `[...]`) may not play well.
+marks (`*so*`, `___` and `[...]`) may not play well. A file doesn't tell its language, so both `İ`
+and `I` count as capitals of `i`. `I` isn't paired with the Turkish `ı`, so "Işık" and "ışık" count as
+different words.
 
 | Type | To |
 |-|-|

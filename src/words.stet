@@ -47,8 +47,13 @@ fn parts(word: Str) -> Parts {
   Parts { opening, letters, closing }
 }
 
-// The word without its capitals and punctuation.
-pub fn bare(word: Str) -> Text { unicode.lower(parts(word).letters) }
+// The word without its capitals and punctuation. `lower` would leave İ's dot over the i, and
+// `lower_simple` would spell a final sigma wrongly.
+pub fn bare(word: Str) -> Text {
+  letters = parts(word).letters
+  if letters.is_ascii() { return letters.lower_ascii() }
+  unicode.lower(letters.replace("İ", "i").replace("I\u{307}", "i"))
+}
 
 pub fn are_same(a: Str, b: Str) -> Bool { a == b or bare(a) == bare(b) }
 

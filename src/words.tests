@@ -21,8 +21,8 @@ test "any capital counts as its one small letter, even if its accents are typed 
     capital = Char.of(u32(code)) else continue
     if not unicode.is_upper(capital) { continue }
     small = unicode.lower_char(capital)
-    expect bare("{capital}a") == "{small}a"
-    expect unicode.nfc(bare(unicode.nfd("{capital}a"))) == unicode.nfc("{small}a")
+    expect bare("a{capital}a") == "a{small}a"
+    expect unicode.nfc(bare(unicode.nfd("a{capital}a"))) == unicode.nfc("a{small}a")
   }
 }
 
