@@ -35,3 +35,10 @@ done
 echo 'tend all' | "$PROGRAM" many --seed 1 > out
 sed -n '/^Tended:/,/\.$/p' out | tr -d '.\n' | sed 's/^Tended:/tend/' > orders
 "$PROGRAM" many --seed 1 < orders | cmp - out
+
+# Three long copies, with many skips that overlap, are compared with their parent.
+awk -v line="$line" 'BEGIN { for (i = 1; i <= 20000; i++) print line (i % 2500 ? "" : "\n") }' > eight
+printf 'copy A1 by Bede\nnext\n%.0s' 1 2 3 > orders
+echo 'compare A2 A3 A4 A1' >> orders
+"$PROGRAM" eight --seed 1 < orders > out
+grep -q 'corrected from A3, A4, A1$' out
