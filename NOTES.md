@@ -1,5 +1,12 @@
 # Notes
 
+## Open questions
+- **May a book that has most of a passage fill a skip there?** Comparing takes nothing from a passage
+  unless some book has no skip anywhere in it, and skips that merely overlap or touch make such a
+  passage. With `--seed 298`, have Bede copy A1 in three decades, then type `next` and
+  `compare A2 A3 A4`. A3 has all that A2 skipped, but A2's skip overlaps A4's, and A3 lacks the first
+  word of that one, so A2's isn't filled. Filling it would need a looser meaning of "whole".
+
 ## Rules that must always hold
 1. A scribe works only from the books at hand, and never from the hidden original.
 2. Every changed word traces to one act of copying or repair, and every hole to one mishap.

@@ -145,8 +145,8 @@ book is only tested.
 - A decade's chores spend no parchment, don't change or move an untended work's books, and never send
   away a work's last book at home.
 - A chore never uses a mended book to correct another, except a copy made straight from it in a later
-  year. Any book in which a mender's guess was made counts as mended. That the other books are all
-  used is only tested.
+  year. Any book in which a mender has written a word counts as mended. That a check uses all the
+  other books is only tested.
 - Chores are chosen from a list that shows only what you can see: where each book is, its condition
   as the shelf words it, whether it's checked, where it came from and when it was last mended. Whether
   a work needs you goes only by that list, the year, the parchment and the cost of a copy. That the
