@@ -20,10 +20,6 @@ every changed word and the family tree of its books:
 
 For your own texts, name a UTF-8 file, as in `tmp/main psalms.txt`. Put a blank line between
 passages, and, if you like, a line such as `# Title` above each, with one to six `#` signs.
-Texts without spaces between words, with lines that end in a lone CR, or that hold the game's own
-marks (`*so*`, `___` and `[...]`) may not play well. A file doesn't tell its language, so both `İ`
-and `I` count as capitals of `i`. `I` isn't paired with the Turkish `ı`, so "Işık" and "ışık" count as
-different words.
 
 | Type | To |
 |-|-|
@@ -52,10 +48,6 @@ book more, name it.
 Where two books' skips could be the same one, comparing takes nothing from that passage, unless some
 book in the order has no skip there. Then every book votes as usual, and the winning word is taken
 from the first such whole book that has it, if one does.
-
-In judging skips, a word and one that it could be misread as count as alike. But pages can't always
-tell. A shared omission can still be undone if the passage has a wrong guess, more than one hole, or
-a word that was misread beyond recognition, or if a book has another skip in it or just before it.
 
 ### Your first game
 
@@ -95,6 +87,28 @@ kinds of chore. They take the works in the order that you named them, and go bef
 
 Chores are ordinary orders, with the usual wear and risk, but never spend parchment.
 
+## Limits
+
+**Your own texts.**
+- A text may not play well if it has no spaces between its words, has lines that end in a lone CR,
+  or holds the game's own marks (`*so*`, `___` and `[...]`).
+- A last line such as `# of sheep` is taken for a title, and dropped, as is any title with no passage
+  below it.
+- An emoji that ends in U+FE0F can be mended to a blank, and scored as true.
+- A file doesn't tell its language, so both `İ` and `I` count as capitals of `i`. `I` isn't paired
+  with the Turkish `ı`, so "Işık" and "ışık" count as different words.
+- The scribes' usual lookalikes are English, so other languages get fewer misreadings.
+- There are always three scribes, so with very many passages most are lost.
+
+**Comparing books that have skips.**
+- Two different skips that are a word or two apart may not be filled.
+- A book that has only most of a passage doesn't fill a skip there. Comparing with that book alone
+  may. With `--seed 298`, have Bede copy A1 in each of three decades, and type `next`. Then
+  `compare A2 A3 A4` leaves A2's skip as it is, but `compare A2 A3` fills it.
+- An omission that two books share can be undone by one ordinary misreading in each of them. It can
+  also be undone if the passage has a wrong guess, more than one hole, or a word that was misread
+  beyond recognition, or if a book has another skip in it or just before it.
+
 ## What's proved
 
 **A scribe works only from the books at hand.**
@@ -120,7 +134,7 @@ isn't at that place in one of the books that the order names. Two other rules ar
 - Most books win, and a tie goes to the second book named. If any of the books has no skip at all, a
   learned scribe leaves each word as that vote says.
 - Books that left out the same words at different places, as when each drops one "holy" of four, don't
-  get them back from each other. The exceptions are under [Playing](#playing).
+  get them back from each other. The exceptions are under [Limits](#limits).
 
 **Parchment, scribes and books are spent fairly.**
 - A copy costs the leaves that its work takes in that hand, out of parchment that the library has.
