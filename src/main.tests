@@ -2,6 +2,8 @@
 import server/scenarios { CommandResult, run_command, write_file }
 import ./random_play
 
+with scenarios
+
 fn with_tool(scene: fn()) {
   scenarios.run(
     main,
@@ -11,7 +13,37 @@ fn with_tool(scene: fn()) {
   )
 }
 
-test "the player's passages make the library, and each line is answered" with scenarios {
+// All that a game printed.
+pub data Transcript { text: Text }
+
+// Plays a whole game, with the player's own text or else with generated sayings.
+pub fn play_game(seed: Int, orders: Str, own_text: Str? = none) -> Transcript {
+  var printed = ""
+  with_tool(() => {
+    if own_text is some(text) { write_file("own", text) }
+    file = if own_text is none { "" } else { "own " }
+    result = run_command("{file}--seed {seed}", input: orders)
+    expect result.exit_code == 0
+    printed = result.stdout
+  })
+
+  Transcript { text: printed }
+}
+
+// Checks that the game printed these lines, in this order, and no more often.
+pub fn Transcript.expect_lines(self, lines: [Str]) {
+  expect @text.lines().filter(line => lines.has(line)) == lines
+}
+
+// All that was printed between the opening and the ending.
+pub fn Transcript.replies(self) -> Text {
+  lines = @text.lines()
+  opened = lines.find_where(line => line.starts_with("Scribes: ")) else panic("no opening")
+  ended = lines.find_where(line => line.contains("what has come down")) else panic("no ending")
+  lines[opened + 1..ended - 1].join("\n")
+}
+
+test "the player's passages make the library, and each line is answered" {
   with_tool(() => {
     result = run_command("texts --seed 1", input: "copy a1\n\ncopy a1\nsing\nquit\nnext\n")
     expect result.exit_code == 0 and result.stdout.contains("A  Rain  1 leaf  A1 ")
@@ -24,7 +56,7 @@ test "the player's passages make the library, and each line is answered" with sc
   })
 }
 
-test "a game without a seed names the seed that repeats it" with scenarios {
+test "a game without a seed names the seed that repeats it" {
   with_tool(() => {
     first = run_command("", input: "copy a1\nnext 9\n")
     seed = first.stdout.lines()[0].trim_prefix("THE COPYING ROOM (seed ").trim_suffix(")")
@@ -32,7 +64,7 @@ test "a game without a seed names the seed that repeats it" with scenarios {
   })
 }
 
-test "a file that's missing or has no passages is refused" with scenarios {
+test "a file that's missing or has no passages is refused" {
   with_tool(() => {
     expect run_command("x")
       == CommandResult { exit_code: 2, stderr: "copying-room: \"x\": no such file or folder\n" }
@@ -41,7 +73,7 @@ test "a file that's missing or has no passages is refused" with scenarios {
   })
 }
 
-test "however a game stops, its own ending is printed last" with scenarios {
+test "however a game stops, its own ending is printed last" {
   with_tool(() => {
     input = each("auto 50\nshelf\n", "auto 20\nquit\n", "auto 20", "next 50\n", "")
     (opened, originals) = random_play.start(3)
@@ -54,102 +86,72 @@ test "however a game stops, its own ending is printed last" with scenarios {
   })
 }
 
-test "seed 3 gives the game that's in the README" with scenarios {
-  with_tool(() => {
-    printed = run_command("--seed 3", input: "auto 50\n").stdout
-    expect printed.contains(
-      "When the cat is in the barn, the fool  │ When the cat is in [...] the *wall.*"
-    )
-    expect printed.contains(
-      `* "the barn, the fool is in": skipped by Walafrid when writing B6, 1090.`
-    )
-    expect printed.contains(`* "well." → "wall.": misread by Alcuin when writing B2, 810.`)
-    expect printed.lines().last_items(2) == [
-      "Works surviving: 5 of 5. True words: 97 of 210 (46%).",
-      "Much wisdom is handed down, and some of it is the authors'.",
-    ]
-  })
-}
-
-// Plays a game, and checks that it prints these lines, in this order.
-fn expect_lines(args: Str, orders: Str, lines: [Str]) {
-  result = run_command(args, input: orders)
-  expect result.exit_code == 0
-  expect result.stdout.lines().filter(line => lines.has(line)) == lines
-}
-
-// The same, with the player's own text.
-fn expect_game(text: Str, seed: Int, orders: Str, lines: [Str]) {
-  write_file("own", text)
-  expect_lines("own --seed {seed}", orders, lines)
+test "seed 3 gives the game that's in the README" {
+  printed = play_game(3, "auto 50\n").text
+  expect printed.contains(
+    "When the cat is in the barn, the fool  │ When the cat is in [...] the *wall.*"
+  )
+  expect printed.contains(
+    `* "the barn, the fool is in": skipped by Walafrid when writing B6, 1090.`
+  )
+  expect printed.contains(`* "well." → "wall.": misread by Alcuin when writing B2, 810.`)
+  expect printed.lines().last_items(2) == [
+    "Works surviving: 5 of 5. True words: 97 of 210 (46%).",
+    "Much wisdom is handed down, and some of it is the authors'.",
+  ]
 }
 
 const sanctus = "# Sanctus\nHoly holy holy holy is the Lord\n\nKyrie eleison\n\nAlleluia\n\nAmen\n"
 const two_hasty_copies = "copy A1 by Bede\nnext\ncopy A1 by Bede\nnext\nread A2\nread A3\n"
 
-test "two books that lack a holy don't get it back because one has a holey" with scenarios {
-  with_tool(() => expect_game(sanctus, 7080, two_hasty_copies + "compare A2 A3\nread A2\n", [
+test "two books that lack a holy don't get it back because one has a holey" {
+  play_game(7080, two_hasty_copies + "compare A2 A3\nread A2\n", sanctus).expect_lines([
     "A2  Holy holey holy is the Lord",
     "A3  Holy holy holy is the Lord",
     "Alcuin finds nothing to correct in A2.",
     "A2  Holy holey holy is the Lord",
-  ]))
+  ])
 }
 
-test "a third book that has every holy restores them" with scenarios {
-  with_tool(() => expect_game(sanctus, 7080, two_hasty_copies + "compare A2 A3 A1\nread A2\n", [
-    "Alcuin corrects 2 words in A2.",
-    "A2  Holy holy holy holy is the Lord",
-  ]))
+test "a third book that has every holy restores them" {
+  play_game(7080, two_hasty_copies + "compare A2 A3 A1\nread A2\n", sanctus)
+    .expect_lines(["Alcuin corrects 2 words in A2.", "A2  Holy holy holy holy is the Lord"])
 }
 
 const aeneid = "# Aeneid\nArma virumque cano, Troiae qui primus ab oris Italiam fato profugus "
   + "Laviniaque venit litora.\n"
 
-test "a library of one poem can copy it at once" with scenarios {
-  with_tool(() => expect_game(aeneid, 1, "copy A1\n", [
+test "a library of one poem can copy it at once" {
+  play_game(1, "copy A1\n", aeneid).expect_lines([
     "=== The year 800, with 2 leaves of parchment ===",
     "Odo copies A1 onto 2 leaves. The new book is A2.",
-  ]))
+  ])
 }
 
-test "a work that's most of the library can be copied at once, with nothing to spare"
-    with scenarios {
+test "a work that's most of the library can be copied at once, with nothing to spare" {
   text = "Amen\n\n{aeneid}Multa quoque bello passus, dum conderet urbem inferretque deos Latio.\n"
-  with_tool(() => expect_game(text, 1, "copy B1\ncopy A1\n", [
+  play_game(1, "copy B1\ncopy A1\n", text).expect_lines([
     "=== The year 800, with 3 leaves of parchment ===",
     "Odo copies B1 onto 3 leaves. The new book is B2.",
     "There's too little parchment. Bede would need 1 leaf.",
-  ]))
+  ])
 }
 
-test "a Markdown heading of any level is a title, and isn't copied or scored" with scenarios {
+test "a Markdown heading of any level is a title, and isn't copied or scored" {
   text = "# Psalms\n\n## Psalm 1\nBlessed is the man\n\n###### Psalm 2\n\n"
     + "Why do the heathen rage\n##selah\n####### seven\n##\n"
-  with_tool(() => expect_game(text, 1, "read A\nread B\n", [
+  play_game(1, "read A\nread B\n", text).expect_lines([
     "A  Psalm 1  1 leaf  A1 sound",
     "B  Psalm 2  1 leaf  B1 sound",
     "A1  Blessed is the man",
     "B1  Why do the heathen rage ##selah ####### seven ##",
     "Works surviving: 2 of 2. True words: 13 of 13 (100%).",
-  ]))
+  ])
 }
 
-test "a word in capitals is misread in capitals" with scenarios {
-  with_tool(() => expect_game("The LORD is my shepherd\n", 6, "copy A1 by Alcuin\nread A2\n", [
-    "A2  The LARD is my shepherd",
-  ]))
-}
-
-// Checks all that's printed between the opening and the ending.
-fn expect_replies(text: Str, seed: Int, orders: Str, replies: Str) {
-  write_file("own", text)
-  result = run_command("own --seed {seed}", input: orders)
-  expect result.exit_code == 0
-  lines = result.stdout.lines()
-  opened = lines.find_where(line => line.starts_with("Scribes: ")) else panic("no opening")
-  ended = lines.find_where(line => line.contains("what has come down")) else panic("no ending")
-  expect lines[opened + 1..ended - 1].join("\n") == replies
+test "a word in capitals is misread in capitals" {
+  play_game(6, "copy A1 by Alcuin\nread A2\n", "The LORD is my shepherd\n")
+    .expect_lines(["A2  The LARD is my shepherd"])
 }
 
 const three_works = """
@@ -165,9 +167,9 @@ const three_works = """
   In what distant deeps or skies, Burnt the fire of thine eyes? On what wings dare he aspire?
   """
 
-test "chores check and then lend, and leave an untended work alone" with scenarios {
+test "chores check and then lend, and leave an untended work alone" {
   orders = "copy A1 by Alcuin\ncopy B1\ntend A\nnext 3\ntree A\ntree B\nquit\n"
-  replies = """
+  expect play_game(1, orders, three_works).replies() == """
     Alcuin copies A1 onto 2 leaves. The new book is A2.
     Odo copies B1 onto 2 leaves. The new book is B2.
     Tended: A.
@@ -188,12 +190,11 @@ test "chores check and then lend, and leave an untended work alone" with scenari
     B1 the author's book; SURVIVES
     └─B2 by Odo, 800; SURVIVES
     """
-  with_tool(() => expect_replies(three_works, 1, orders, replies))
 }
 
-test "chores go to the scribes that the player left free, in the list's order" with scenarios {
+test "chores go to the scribes that the player left free, in the list's order" {
   orders = "copy A1\ncopy B1\nnext\ntend B A\nlend C1 Toledo by Alcuin\ncompare A2 A1 by Bede\nnext 2\nquit\n"
-  replies = """
+  expect play_game(1, orders, three_works).replies() == """
     Odo copies A1 onto 2 leaves. The new book is A2.
     Bede copies B1 onto 2 leaves. The new book is B2.
 
@@ -216,12 +217,11 @@ test "chores go to the scribes that the player left free, in the list's order" w
     Scribes: Odo (steady), Bede (hasty), Anselm (steady)
     Tended: B, A.
     """
-  with_tool(() => expect_replies(three_works, 1, orders, replies))
 }
 
-test "chores come before the steward's orders, and a new hole brings a new check" with scenarios {
+test "chores come before the steward's orders, and a new hole brings a new check" {
   orders = "copy A1\ncopy B1\ntend all\nauto 5\nquit\n"
-  replies = """
+  expect play_game(131, orders, three_works).replies() == """
     Odo copies A1 onto 2 leaves. The new book is A2.
     Bede copies B1 onto 2 leaves. The new book is B2.
     Tended: A, B, C.
@@ -242,12 +242,11 @@ test "chores come before the steward's orders, and a new hole brings a new check
     Scribes: Odo (steady), Anselm (learned), Dunstan (hasty)
     Tended: A, B, C.
     """
-  with_tool(() => expect_replies(three_works, 131, orders, replies))
 }
 
-test "the player sets, shows and empties the list, and can't wait without one" with scenarios {
+test "the player sets, shows and empties the list, and can't wait without one" {
   orders = "tend\nwait\ntend c, a\ntend A1\ntend A A\ntend A D\ntend\nshelf\ntend all\ntend B\ntend none\nshelf\nquit\n"
-  replies = """
+  expect play_game(1, orders, three_works).replies() == """
     No work is tended.
     No work is tended.
     Tended: C, A.
@@ -272,12 +271,11 @@ test "the player sets, shows and empties the list, and can't wait without one" w
     C  The Tyger  4 leaves  C1 sound
     Scribes: Odo (steady), Bede (hasty), Alcuin (learned)
     """
-  with_tool(() => expect_replies(three_works, 1, orders, replies))
 }
 
-test "wait stops when works need copying, and names them in the list's order" with scenarios {
+test "wait stops when works need copying, and names them in the list's order" {
   orders = "copy A1\ncopy B1\ntend B A\nwait\nquit\n"
-  replies = """
+  expect play_game(31, orders, three_works).replies() == """
     Odo copies A1 onto 2 leaves. The new book is A2.
     Bede copies B1 onto 2 leaves. The new book is B2.
     Tended: B, A.
@@ -304,12 +302,11 @@ test "wait stops when works need copying, and names them in the list's order" wi
     B needs copying.
     A needs copying.
     """
-  with_tool(() => expect_replies(three_works, 31, orders, replies))
 }
 
-test "wait stops for a loss, but next doesn't stop for anything" with scenarios {
+test "wait stops for a loss, but next doesn't stop for anything" {
   orders = "copy A1\ncopy B1\ntend A C\nnext 8\nwait\ntend C\nwait\nquit\n"
-  replies = """
+  expect play_game(48, orders, three_works).replies() == """
     Odo copies A1 onto 2 leaves. The new book is A2.
     Bede copies B1 onto 2 leaves. The new book is B2.
     Tended: A, C.
@@ -347,14 +344,13 @@ test "wait stops for a loss, but next doesn't stop for anything" with scenarios 
     No work is tended.
     No work is tended.
     """
-  with_tool(() => expect_replies(three_works, 48, orders, replies))
 }
 
 const one_work = "# Psalm 23\nThe Lord is my shepherd; I shall not want.\n"
 
-test "wait doesn't ask for a copy until there's parchment for it" with scenarios {
+test "wait doesn't ask for a copy until there's parchment for it" {
   orders = "copy A1\nnext 8\ntend A\nwait\nquit\n"
-  replies = """
+  expect play_game(125, orders, one_work).replies() == """
     Odo copies A1 onto 1 leaf. The new book is A2.
     840   Anselm (learned) takes over Bede's desk.
     850   Dunstan (hasty) takes over Odo's desk.
@@ -375,12 +371,11 @@ test "wait doesn't ask for a copy until there's parchment for it" with scenarios
     Tended: A.
     A needs copying.
     """
-  with_tool(() => expect_replies(one_work, 125, orders, replies))
 }
 
-test "a wait that ends the game goes straight to the ending" with scenarios {
+test "a wait that ends the game goes straight to the ending" {
   orders = "tend A\nnext 10\nwait\n"
-  replies = """
+  expect play_game(3, orders, one_work).replies() == """
     Tended: A.
     830   Anselm (learned) takes over Bede's desk.
     850   Mice eat 3 words of A1. Dunstan (hasty) takes over Odo's desk. Eadfrith
@@ -396,14 +391,12 @@ test "a wait that ends the game goes straight to the ending" with scenarios {
     910   A1 falls to pieces. "Psalm 23" is LOST FOREVER. Ivo (steady) takes over
           Dunstan's desk. Lupus (hasty) takes over Gerbert's desk.
     """
-  with_tool(() => expect_replies(one_work, 3, orders, replies))
 }
 
-test "only copy takes a work's letter, and it's refused as the book's name would be"
-    with scenarios {
+test "only copy takes a work's letter, and it's refused as the book's name would be" {
   orders = "copy D\nmend A\nlend A Fulda\ncompare A A1\ncopy A B\ncopy a\ncopy A\n"
     + "copy B by Odo\ncopy B by Alcuin\ncopy C\nshelf\nquit\n"
-  replies = """
+  expect play_game(1, orders, three_works).replies() == """
     There's no book D. Books have names such as A1.
     There's no book A. Books have names such as A1.
     There's no book A. Books have names such as A1.
@@ -421,12 +414,11 @@ test "only copy takes a work's letter, and it's refused as the book's name would
     C  The Tyger  4 leaves  C1 sound
     Scribes: Odo (steady, busy), Bede (hasty), Alcuin (learned, busy)
     """
-  with_tool(() => expect_replies(three_works, 1, orders, replies))
 }
 
-test "copy A takes the oldest of equal books, and passes over those in use" with scenarios {
+test "copy A takes the oldest of equal books, and passes over those in use" {
   orders = "copy A\nnext 3\nread A\ncopy A\ncopy A\ncopy A\nquit\n"
-  replies = """
+  expect play_game(3, orders, three_works).replies() == """
     Odo copies A1 onto 2 leaves. The new book is A2.
     820   Damp blots 1 word of C1.
 
@@ -445,12 +437,11 @@ test "copy A takes the oldest of equal books, and passes over those in use" with
     Bede copies A2 onto 2 leaves. The new book is A4.
     No book of A is on the shelf.
     """
-  with_tool(() => expect_replies(three_works, 3, orders, replies))
 }
 
-test "copy A passes over an older book that has holes" with scenarios {
+test "copy A passes over an older book that has holes" {
   orders = "copy A\nnext 4\nread A\ncopy A by Alcuin\nquit\n"
-  replies = """
+  expect play_game(4, orders, three_works).replies() == """
     Odo copies A1 onto 2 leaves. The new book is A2.
     810   Mice eat 13 words of C1.
     830   Damp blots 2 words of C1. Mice eat 5 words of A1. Anselm (hasty) takes
@@ -469,12 +460,11 @@ test "copy A passes over an older book that has holes" with scenarios {
 
     Alcuin copies A2 onto 2 leaves. The new book is A3.
     """
-  with_tool(() => expect_replies(three_works, 4, orders, replies))
 }
 
-test "copy B prefers three holes to a skip of four words" with scenarios {
+test "copy B prefers three holes to a skip of four words" {
   orders = "copy B by Bede\nnext 4\nread B\ncopy B\nquit\n"
-  replies = """
+  expect play_game(1, orders, three_works).replies() == """
     Bede copies B1 onto 2 leaves. The new book is B2.
     810   Mice eat 3 words of B1.
     830   Anselm (learned) takes over Alcuin's desk.
@@ -490,12 +480,11 @@ test "copy B prefers three holes to a skip of four words" with scenarios {
 
     Dunstan copies B1 onto 2 leaves. The new book is B3.
     """
-  with_tool(() => expect_replies(three_works, 1, orders, replies))
 }
 
-test "copy A can take a book that's neither the oldest nor the newest" with scenarios {
+test "copy A can take a book that's neither the oldest nor the newest" {
   orders = "copy A1\nnext 2\ncopy A1\nnext 4\nread A\ncopy A\nquit\n"
-  replies = """
+  expect play_game(12, orders, three_works).replies() == """
     Odo copies A1 onto 2 leaves. The new book is A2.
     810   Damp blots 1 word of A1 and 1 word of B1.
 
@@ -527,13 +516,12 @@ test "copy A can take a book that's neither the oldest nor the newest" with scen
 
     Anselm copies A2 onto 2 leaves. The new book is A4.
     """
-  with_tool(() => expect_replies(three_works, 12, orders, replies))
 }
 
-test "copy A passes over books that are on loan or lost" with scenarios {
+test "copy A passes over books that are on loan or lost" {
   orders = "copy A\nnext 3\nread A\nlend A1 Toledo\nlend B1 Iona\ncopy B\ncopy A\n"
     + "copy C\nnext 17\ncopy C\nquit\n"
-  replies = """
+  expect play_game(11, orders, three_works).replies() == """
     Odo copies A1 onto 2 leaves. The new book is A2.
     820   Mice eat 2 words of A2.
     830   Anselm (learned) takes over Bede's desk.
@@ -580,107 +568,99 @@ test "copy A passes over books that are on loan or lost" with scenarios {
     Scribes: Sedulius (steady), Ultan (hasty), Theodulf (steady)
     No book of C is on the shelf.
     """
-  with_tool(() => expect_replies(three_works, 11, orders, replies))
 }
 
-test "copy A can't tell a misreading from the author's word" with scenarios {
+test "copy A can't tell a misreading from the author's word" {
   orders = "copy A1 by Alcuin\nnext 5\nread A1\nread A2\ncopy A\n"
-  with_tool(() => expect_game("The LORD is my shepherd\n", 425, orders, [
+  play_game(425, orders, "The LORD is my shepherd\n").expect_lines([
     "A1  The LORD ___ my shepherd",
     "A2  The LARD is my shepherd",
     "Dunstan copies A2 onto 1 leaf. The new book is A3.",
-  ]))
+  ])
 }
 
-test "a first game goes as the README says" with scenarios {
-  with_tool(() => {
-    orders = "tend all\ncopy A\ncopy B\nwait\ncopy C\nwait\ncopy D\nquit\n"
-    printed = run_command("--seed 3", input: orders).stdout
-    expect printed.contains("in A2. Odo finds nothing to correct in B2.\n\n=== The year 820,")
-    expect printed.contains("Tended: A, B, C, D, E.\nC needs copying.\nOdo copies C1")
-    expect printed.contains("E needs copying.\nOdo copies D1 onto 4 leaves. The new book is D2.")
+test "a first game goes as the README says" {
+  orders = "tend all\ncopy A\ncopy B\nwait\ncopy C\nwait\ncopy D\nquit\n"
+  printed = play_game(3, orders).text
+  expect printed.contains("in A2. Odo finds nothing to correct in B2.\n\n=== The year 820,")
+  expect printed.contains("Tended: A, B, C, D, E.\nC needs copying.\nOdo copies C1")
+  expect printed.contains("E needs copying.\nOdo copies D1 onto 4 leaves. The new book is D2.")
 
-    by_name = "tend all\ncopy A1\ncopy B1\nwait\ncopy C1\nwait\ncopy D1\nquit\n"
-    expect run_command("--seed 3", input: by_name).stdout == printed
-  })
+  by_name = "tend all\ncopy A1\ncopy B1\nwait\ncopy C1\nwait\ncopy D1\nquit\n"
+  expect play_game(3, by_name).text == printed
 }
 
-test "a chore doesn't overwrite a perfect copy with a mender's guesses" with scenarios {
-  with_tool(() => expect_lines("--seed 378", "copy A1\nnext 6\nmend A1\ntend A\nnext 2\n", [
+test "a chore doesn't overwrite a perfect copy with a mender's guesses" {
+  play_game(378, "copy A1\nnext 6\nmend A1\ntend A\nnext 2\n").expect_lines([
     "Eadfrith guesses 22 missing words in A1.",
     "     40 of 40 words are true: the best",
-  ]))
+  ])
 }
 
-test "a chore checks a copy against the mended book that it was made from" with scenarios {
+test "a chore checks a copy against the mended book that it was made from" {
   orders = "next 2\nmend A1\nnext\ncopy A1\ntend A\nnext 2\n"
-  with_tool(() => expect_lines("--seed 10", orders, [
-    "Bede guesses 3 missing words in A1.",
-    "840   Alcuin corrects 12 words in A2.",
-  ]))
+  play_game(10, orders)
+    .expect_lines(["Bede guesses 3 missing words in A1.", "840   Alcuin corrects 12 words in A2."])
 }
 
 const three_copies_compared =
   "copy A1 by Bede\nnext\ncopy A1 by Bede\nnext\ncopy A1 by Alcuin\nnext\n"
     + "compare A2 A3 A4\nread A2\n"
 
-test "a whole book's mistake doesn't outvote two books whose skips overlap" with scenarios {
-  with_tool(() => expect_lines("--seed 739", three_copies_compared, [
+test "a whole book's mistake doesn't outvote two books whose skips overlap" {
+  play_game(739, three_copies_compared).expect_lines([
     "Alcuin corrects 21 words in A2.",
     "    hunger there is wisdom, and where there is wisdom there is cake.",
     "│    corrected from A3, A4",
-  ]))
+  ])
 }
 
-test "a tie goes to the first witness, though only the second is whole" with scenarios {
-  with_tool(() => expect_lines("--seed 14", three_copies_compared, [
+test "a tie goes to the first witness, though only the second is whole" {
+  play_game(14, three_copies_compared).expect_lines([
     "Alcuin corrects 6 words in A2.",
     "    for the monk, one coat for the hare, and one for the flood.",
     "│    corrected from A3, A4",
-  ]))
+  ])
 }
 
-test "no word is taken from a passage that no book has whole" with scenarios {
+test "no word is taken from a passage that no book has whole" {
   text =
     "Holy holy holy holy is the Lord\n\nKyrie eleison\n\nAlleluia\n\nAmen\n\nGloria\n\nHosanna\n"
-  with_tool(() => expect_game(text, 8564, three_copies_compared, [
-    "Anselm finds nothing to correct in A2.",
-    "A2  Holy holy holy is the Lord",
-  ]))
+  play_game(8564, three_copies_compared, text)
+    .expect_lines(["Anselm finds nothing to correct in A2.", "A2  Holy holy holy is the Lord"])
 }
 
-test "copy A prefers a perfect book to one that's full of a mender's guesses" with scenarios {
-  with_tool(() => expect_lines("--seed 48", "copy A1\nnext 6\nmend A1\nnext\ncopy A\n", [
+test "copy A prefers a perfect book to one that's full of a mender's guesses" {
+  play_game(48, "copy A1\nnext 6\nmend A1\nnext\ncopy A\n").expect_lines([
     "Anselm guesses 16 missing words in A1.",
     "Anselm copies A2 onto 3 leaves. The new book is A3.",
-  ]))
+  ])
 }
 
-test "the steward passes over a book that's full of a mender's guesses too" with scenarios {
-  with_tool(() => expect_lines("--seed 48", "copy A1\nnext 6\nmend A1\nnext\nauto 2\n", [
+test "the steward passes over a book that's full of a mender's guesses too" {
+  play_game(48, "copy A1\nnext 6\nmend A1\nnext\nauto 2\n").expect_lines([
     "880   Hugo copies E1 onto 3 leaves. The new book is E2. Anselm copies A2 onto 3",
-  ]))
+  ])
 }
 
-test "a soft hyphen doesn't get a scribe blamed for a word that he spelled rightly" with scenarios {
+test "a soft hyphen doesn't get a scribe blamed for a word that he spelled rightly" {
   text = "Get wis\u{ad}dom, and with wisdom get understanding.\n"
-  with_tool(() => expect_game(text, 1, "copy A1 by Alcuin\nread A\n", [
+  play_game(1, "copy A1 by Alcuin\nread A\n", text).expect_lines([
     "A1  Get wisdom,  and with wisdom get understanding.",
     "A2  Get kingdom, and with wisdom get understanding.",
-  ]))
+  ])
 }
 
 const turkish = "İyi dost kara günde belli olur, iyi söz tatlı olur.\n"
 
-test "iyi isn't misread as itself because of an İyi nearby" with scenarios {
-  with_tool(() => expect_game(turkish, 0, "copy A1 by Alcuin\nread A2\n", [
-    "A2  İyi dost kara günde belli olur, iyi söz tatlı olur.",
-  ]))
+test "iyi isn't misread as itself because of an İyi nearby" {
+  play_game(0, "copy A1 by Alcuin\nread A2\n", turkish)
+    .expect_lines(["A2  İyi dost kara günde belli olur, iyi söz tatlı olur."])
 }
 
-test "a right guess at iyi from İyi has no stray dot, and is true" with scenarios {
-  with_tool(() => expect_game(turkish, 377, "next 8\nmend A1\n", [
+test "a right guess at iyi from İyi has no stray dot, and is true" {
+  play_game(377, "next 8\nmend A1\n", turkish).expect_lines([
     `* "iyi": guessed rightly by Gerbert when mending A1, 880.`,
     "   9 of 10 words are true: the best",
-  ]))
+  ])
 }
