@@ -9,7 +9,7 @@ fn with_tool(scene: fn()) {
   scenarios.run(
     main,
     autostart: false,
-    files: [("texts", "# Rain\nThe rain falls on the just.\n"), ("blank", "\n\n")],
+    files: [("texts", "# Rain\nThe rain falls on the just.\n")],
     scene,
   )
 }
@@ -69,7 +69,8 @@ test "a file that's missing or has no passages is refused" {
   with_tool(() => {
     expect run_command("x")
       == CommandResult { exit_code: 2, stderr: "copying-room: \"x\": no such file or folder\n" }
-    expect run_command("blank")
+    write_file("wordless", each("\n\n", "# Only a title\n\n\n"))
+    expect run_command("wordless")
       == CommandResult { exit_code: 2, stderr: "copying-room: the file has no passages\n" }
   })
 }

@@ -201,5 +201,7 @@ test "copy A prefers a perfect book to one that's full of a mender's guesses" {
 test "the steward passes over a book that's full of a mender's guesses too" {
   play_game(48, "copy A1\nnext 6\nmend A1\nnext\nauto 2\n").expect_lines([
     "880   Hugo copies E1 onto 3 leaves. The new book is E2. Anselm copies A2 onto 3",
+    "      leaves. The new book is A3. Gerbert carries A1 to Fulda. It's due back in",
+    "Works surviving: 5 of 5. True words: 189 of 216 (87%).",
   ])
 }

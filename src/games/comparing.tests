@@ -47,3 +47,20 @@ test "no word is taken from a passage that no book has whole" {
   play_game(8564, three_copies_compared, text)
     .expect_lines(["Anselm finds nothing to correct in A2.", "A2  Holy holy holy is the Lord"])
 }
+
+test "a book that has only most of a passage doesn't fill a skip there, until it's compared alone" {
+  orders = "copy A1 by Bede\nnext\n".repeat(3)
+    + "read A\ncompare A2 A3 A4\nread A2\nnext\ncompare A2 A3\nread A2\nquit\n"
+  play_game(298, orders).expect_lines([
+    "A1  master with the candle, and trust the hare with the field.",
+    "A2  master with                                     the field.",
+    "A3  master with the candle, and trust the hare with the field.",
+    "A4                                    the hare with the field.",
+    "Anselm corrects 3 words in A2.",
+    "    master with the field.",
+    "Anselm corrects 7 words in A2.",
+    "    master with the candle, and trust the hare with the field.",
+    "│    corrected from A3",
+    "│    42 of 42 words are true: the best",
+  ])
+}

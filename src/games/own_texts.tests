@@ -38,7 +38,10 @@ test "iyi isn't misread as itself because of an İyi nearby" {
 
 test "a right guess at iyi from İyi has no stray dot, and is true" {
   play_game(377, "next 8\nmend A1\n", turkish).expect_lines([
+    "Gerbert guesses 2 missing words in A1.",
+    "söz tatlı olur.                        │ söz tatlı *kara*",
     `* "iyi": guessed rightly by Gerbert when mending A1, 880.`,
+    `* "olur." → "kara": guessed by Gerbert when mending A1, 880.`,
     "   9 of 10 words are true: the best",
   ])
 }
