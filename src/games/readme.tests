@@ -4,6 +4,13 @@ import ../main { play_game }
 
 with scenarios
 
+// All that the steward's game prints, from the opening to the last word.
+const stewards_game: [u8] = embed "seed_3.txt"
+
+test "the steward's game with seed 3 is the same in every line" {
+  expect play_game(3, "auto 50\n").text.lines() == stewards_game.utf8_lossy().lines()
+}
+
 test "seed 3 gives the game that's in the README" {
   printed = play_game(3, "auto 50\n").text
   expect printed.contains(
