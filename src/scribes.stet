@@ -8,6 +8,8 @@ import ./words
 // What a book has at one place in a work. A hole can be seen, but a skipped word leaves no mark.
 pub type Reading = word(Text) | hole | skipped
 
+pub fn Reading.shows(self) -> Bool { self != :skipped }
+
 // How a scribe departs from the page in front of him.
 pub type Change = swap(Text) | guess(Text) | skip
 

@@ -1,11 +1,4 @@
-// In these pages, _ is a hole and - is a skipped word.
-fn page_of(text: Str) -> List<Reading> {
-  text.words().map(word => match word {
-    "_" => Reading.hole
-    "-" => Reading.skipped
-    else => Reading.word(word)
-  })
-}
+import ./fixtures { page_of }
 
 // The page as it looks after the changes.
 fn changed(page: [Reading], changes: [Change?]) -> Text {

@@ -8,11 +8,9 @@
 //
 // Such a passage, in which each book has a place that the other skipped, is a tangle. It's still
 // one if a book has "holey" for a "holy", so a scribe who compares allows for misreadings.
+import ./partings { Parting, next_parting }
 import ./scribes { Reading }
 import ./words
-
-// `reads_alike` is false where the books' skips only overlap or touch, and their words differ.
-data Tangle { start: Int, end: Int, reads_alike: Bool }
 
 // For each place, the books that are whole in every tangle there, in order. Outside a tangle,
 // that's all of them. It's none where a tangle has no whole book to line the others up by.
@@ -25,15 +23,15 @@ pub fn whole_books(pages: [List<Reading>]) -> List<List<Int>?> {
     }
   }
 
-  // A book's skip could be anywhere in a tangle that reads alike, so it's whole nowhere in that
-  // one. Otherwise three books that each lack a different "holy" could vouch for one another.
-  var tangles = List<Tangle>()
-  var may_lack = pages.map(page => page.map(reading => not shows(reading)))
+  // Two books with the same marks in a tangle may have their skips anywhere in it. If they counted
+  // as whole in a part of it, three books that each lack a "holy" could vouch for one another.
+  var tangles = List<Parting>()
+  var may_lack = pages.map(page => page.map(reading => not reading.shows()))
   for later in 1..pages.size {
     for earlier in 0..later {
-      for tangle in tangles_between(pages[earlier], pages[later], allows_misreadings: true) {
+      for tangle in tangles_between(pages[earlier], pages[later]) {
         tangles.push(tangle)
-        if not tangle.reads_alike { continue }
+        if tangle.ending != :same_marks { continue }
         for place in tangle.start..tangle.end {
           may_lack[earlier][place] = true
           may_lack[later][place] = true
@@ -55,15 +53,83 @@ pub fn whole_books(pages: [List<Reading>]) -> List<List<Int>?> {
   by_place
 }
 
-// The pages as a reader would set them out. Where one is tangled with an earlier page that reads
-// the same, its words go below that page's.
+fn tangles_between(a: [Reading], b: [Reading]) -> List<Parting> {
+  var tangles = List<Parting>(), from = 0
+  while next_parting(a, b, from, is_same_or_misread) is some(parting) {
+    (in_a, in_b) = (a[parting.start..parting.end], b[parting.start..parting.end])
+    if has_more(in_a, in_b) and has_more(in_b, in_a) { tangles.push(parting) }
+    from = resume_at(parting, in_a, in_b)
+  }
+
+  tangles
+}
+
+// Where to look for the next tangle. That's usually after this parting, but lookalikes can lead a
+// scribe on past a second skip. Here he takes "holy" for "holey", reads on, and breaks off only
+// when he pairs the next "holy" with "lord":
+//
+//     -      -     holy  -     holy  holy
+//     holey  lord  holy  holy  holy  -
+//
+// By then he has passed a skip that could be the same as the one at the end, and would fill it. So
+// he starts again from the last skip that he passed.
+fn resume_at(parting: Parting, in_a: [Reading], in_b: [Reading]) -> Int {
+  if parting.ending == :broken_off
+      and last_skip(in_a, in_b) is some(last)
+      and has_met_lookalikes(in_a, in_b, parting.pairs_matched) {
+    parting.start + last
+  } else {
+    parting.end
+  }
+}
+
+// Where the books last part after a place that both have, if they ever do.
+fn last_skip(a: [Reading], b: [Reading]) -> Int? {
+  var last: Int? = none, after_shared: Int? = none
+  for place, reading in a {
+    if reading.shows() and b[place].shows() { after_shared = place + 1 }
+    if reading.shows() != b[place].shows() { last = after_shared }
+  }
+
+  last
+}
+
+// Whether lookalikes stand at the same place, or were among the pairs that he took for a match.
+fn has_met_lookalikes(a: [Reading], b: [Reading], pairs_matched: Int) -> Bool {
+  (marks_in_a, marks_in_b) = (marks_in(a), marks_in(b))
+  for pair in 0..pairs_matched {
+    (from_a, from_b) = (marks_in_a[pair], marks_in_b[pair])
+    if not is_same_mark(from_a, from_b) and could_be_misread(from_a, from_b) { return true }
+  }
+
+  for place, reading in a {
+    if could_be_misread(reading, b[place]) { return true }
+  }
+
+  false
+}
+
+// Whether the first has a place that the second skipped.
+fn has_more(a: [Reading], b: [Reading]) -> Bool {
+  for place, reading in a {
+    if reading.shows() and not b[place].shows() { return true }
+  }
+
+  false
+}
+
+// The pages as `read A` sets them out. Where one is tangled with an earlier page that reads the
+// same, its words go below that page's. Lookalikes don't count as the same here.
 pub fn line_up(pages: [List<Reading>]) -> List<List<Reading>> {
   var lined_up = List<List<Reading>>()
   for page in pages {
     var moved = copy page
     for earlier in lined_up {
-      for tangle in tangles_between(earlier, moved, allows_misreadings: false) {
-        move_below(earlier[tangle.start..tangle.end], edit moved[tangle.start..tangle.end])
+      var from = 0
+      while next_parting(earlier, moved, from, is_same_mark) is some(parting) {
+        Parting { start, end, ending, .. } = parting
+        if ending == :same_marks { move_below(earlier[start..end], edit moved[start..end]) }
+        from = end
       }
     }
 
@@ -73,110 +139,28 @@ pub fn line_up(pages: [List<Reading>]) -> List<List<Reading>> {
   lined_up
 }
 
-// Does nothing unless the two read the same.
+// The two have equally many marks. It does nothing if one has a hole for the other's word.
 fn move_below(model: [Reading], edit passage: [Reading]) {
-  marks = passage.filter(reading => shows(reading))
-  places = List.filled_by(model.size, place => place).filter(place => shows(model[place]))
-  if marks.size != places.size { return }
+  marks = marks_in(passage)
+  places = List.filled_by(model.size, place => place).filter(place => model[place].shows())
   for at, mark in marks {
-    if not are_alike(mark, model[places[at]]) { return }
+    if not is_same_mark(mark, model[places[at]]) { return }
   }
 
   for edit reading in passage { reading = :skipped }
   for at, mark in marks { passage[places[at]] = mark }
 }
 
-fn tangles_between(a: [Reading], b: [Reading], allows_misreadings: Bool) -> List<Tangle> {
-  var tangles = List<Tangle>(), start = 0
-  while start < a.size {
-    if shows(a[start]) == shows(b[start]) {
-      start += 1
-      continue
-    }
+fn marks_in(passage: [Reading]) -> List<Reading> { passage.filter(reading => reading.shows()) }
 
-    parting = read_on(a[start..], b[start..], allows_misreadings)
-    end = start + parting.places
-    (in_a, in_b) = (a[start..end], b[start..end])
-    if has_more(in_a, in_b) and has_more(in_b, in_a) {
-      tangles.push(Tangle { start, end, reads_alike: parting.reads_alike })
-    }
+// Two holes, or the same word apart from its capitals and punctuation.
+fn is_same_mark(a: Reading, b: Reading) -> Bool { a == b or a.agrees_with(b) }
 
-    // The last skip that he passed may be the same as one further on, so he starts again from it.
-    last = if parting.may_have_misled { last_skip(in_a, in_b) } else { 0 }
-    start = if last > 0 { start + last } else { end }
-  }
-
-  tangles
-}
-
-// How long two books are out of step. Lookalikes may have misled the reader if he met some, and the
-// books then turned out to differ.
-data Parting { places: Int, reads_alike: Bool, may_have_misled: Bool }
-
-// Reads on from a place that only one book has, until it's safe to line them up again. That takes a
-// place that both have. If they've read the same so far, they also have to have read equally far,
-// or else the one that's behind may yet turn out to lack the same words.
-fn read_on(a: [Reading], b: [Reading], allows_misreadings: Bool) -> Parting {
-  var read_in_a = List<Reading>(), read_in_b = List<Reading>()
-  var alike = 0, has_passed_hole = false, has_met_lookalikes = false
-  for place in 0..a.size {
-    if shows(a[place]) { read_in_a.push(a[place]) }
-    if shows(b[place]) { read_in_b.push(b[place]) }
-    read_in_both = min(read_in_a.size, read_in_b.size)
-    if alike < read_in_both {
-      (from_a, from_b) = (read_in_a[alike], read_in_b[alike])
-      if are_alike(from_a, from_b) {
-        alike += 1
-      } else if allows_misreadings and look_alike(from_a, from_b) {
-        has_met_lookalikes = true
-        alike += 1
-      } else if (from_a == :hole or from_b == :hole) and not has_passed_hole {
-        // One hole may hide the same word. If they all could, a charred page would be one tangle.
-        has_passed_hole = true
-        alike += 1
-      }
-    }
-
-    is_level = read_in_a.size == read_in_b.size
-    if (is_level or alike < read_in_both) and shows(a[place]) and shows(b[place]) {
-      return Parting {
-        places: place,
-        reads_alike: is_level and alike >= read_in_both - 1,  // This place isn't part of it.
-        may_have_misled: has_met_lookalikes and not is_level,
-      }
-    }
-
-    if allows_misreadings and look_alike(a[place], b[place]) { has_met_lookalikes = true }
-  }
-
-  reads_alike = alike == read_in_a.size and alike == read_in_b.size
-  Parting { places: a.size, reads_alike, may_have_misled: false }
-}
-
-// Where the books last part, after a place that both have. It's 0 if they only part at the start.
-fn last_skip(a: [Reading], b: [Reading]) -> Int {
-  var last = 0, after_shared = 0
-  for place, reading in a {
-    if shows(reading) and shows(b[place]) { after_shared = place + 1 }
-    if shows(reading) != shows(b[place]) { last = after_shared }
-  }
-
-  last
-}
-
-fn shows(reading: Reading) -> Bool { reading != :skipped }
-
-fn are_alike(a: Reading, b: Reading) -> Bool { a == b or a.agrees_with(b) }
-
-fn look_alike(a: Reading, b: Reading) -> Bool {
+// Two words that a copyist could take for one another.
+fn could_be_misread(a: Reading, b: Reading) -> Bool {
   a != b and a is :word(word) and b is :word(other) and words.look_alike(word, other)
 }
 
-// Whether the first has a place that the second skipped.
-fn has_more(a: [Reading], b: [Reading]) -> Bool {
-  for place, reading in a {
-    if shows(reading) and not shows(b[place]) { return true }
-  }
-
-  false
+fn is_same_or_misread(a: Reading, b: Reading) -> Bool {
+  is_same_mark(a, b) or could_be_misread(a, b)
 }

@@ -175,7 +175,7 @@ fn alarm_in(books: [Entry], this_year: Int, can_afford_copy: Bool) -> Alarm? {
 
 // The shelf, the receipts and the news tell the player this much about a work. What its books and
 // its original say may differ, and so may the books' exact wear.
-spec fn look_alike(a: Library, b: Library, work: Int) -> Bool {
+spec fn show_player_the_same(a: Library, b: Library, work: Int) -> Bool {
   0 <= work < min(a.families.size, b.families.size)
     and a.year == b.year
     and a.parchment == b.parchment
@@ -195,7 +195,7 @@ spec fn look_alike(a: Library, b: Library, work: Int) -> Bool {
 }
 
 pub proof fn tending_is_blind(a: Library, b: Library, work: Int) {
-  require look_alike(a, b, work)
+  require show_player_the_same(a, b, work)
 
   // A work's catalog is all that `check_for` and `loan_for` are given.
   claim if catalog(a, work) returns of_a and catalog(b, work) returns of_b { of_a == of_b }
