@@ -159,9 +159,9 @@ pub fn Hand.collate(self, pages: [List<Reading>], edit rng: Rng) -> List<Int> {
     0 <= followed < pages.size and (followed == 0 or pages[followed][place] is :word(_))
   }
 
-  whole_books = tangles.whole_books(pages)
+  guidance = tangles.guidance_for(pages)
   List.filled_by(pages[0].size, place => {
-    whole = whole_books[place] else return 0
+    :vote(whole) = guidance[place] else return 0
     readings = pages.map(page => page[place])
     winner = best_attested(readings) else return 0
     followed = whole.first_where(book => readings[book].agrees_with(readings[winner])) else winner

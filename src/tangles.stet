@@ -12,14 +12,21 @@ import ./partings { Parting, next_parting }
 import ./scribes { Reading }
 import ./words
 
-// For each place, the books that are whole in every tangle there, in order. Outside a tangle,
-// that's all of them. It's none where a tangle has no whole book to line the others up by.
-pub fn whole_books(pages: [List<Reading>]) -> List<List<Int>?> {
+// What a scribe who compares may do at one place. A whole book has no skip anywhere in the tangle.
+pub type Guidance =
+  // A tangle here has no whole book to line the others up by.
+  | take_nothing
+  // Every book votes. These are whole in every tangle here, so outside a tangle it's all of them.
+  // The list is empty if tangles overlap here, and each has a whole book that the other hasn't.
+  | vote(whole_books: List<Int>)
+
+// The guidance for each place. Books are numbered and listed in the order of their pages.
+pub fn guidance_for(pages: [List<Reading>]) -> List<Guidance> {
   require pages.size > 0
   claim result.size == pages[0].size
-  claim every whole in result {
-    if whole is some(books) {
-      every book in books { 0 <= book < pages.size }
+  claim every guidance in result {
+    if guidance is :vote(whole_books) {
+      every book in whole_books { 0 <= book < pages.size }
     }
   }
 
@@ -41,12 +48,16 @@ pub fn whole_books(pages: [List<Reading>]) -> List<List<Int>?> {
   }
 
   all_books = List.filled_by(pages.size, book => book)
-  var by_place = List<List<Int>?>.filled(pages[0].size, all_books)
+  var by_place = List.filled(pages[0].size, Guidance.vote(all_books))
   for tangle in tangles {
     whole = all_books.filter(book => not may_lack[book][tangle.start..tangle.end].has(true))
     for place in tangle.start..tangle.end {
-      so_far = by_place[place] else continue
-      by_place[place] = if whole.is_empty() { none } else { so_far.filter(book => whole.has(book)) }
+      :vote(so_far) = by_place[place] else continue
+      by_place[place] = if whole.is_empty() {
+        :take_nothing
+      } else {
+        :vote(so_far.filter(book => whole.has(book)))
+      }
     }
   }
 
