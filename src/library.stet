@@ -1,6 +1,6 @@
 // The state of a game: where each book is, who can work on it, and how much parchment is left.
 // Only orders and decades change it, and each of those has its own part.
-part orders, decades
+part orders, order_rules, decades
 
 import random { Rng }
 import ./families { Act, Book, Family, Mishap }

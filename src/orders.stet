@@ -19,17 +19,6 @@ pub fn Task.books(self) -> List<BookId> {
   }
 }
 
-pub spec fn Task.names(self, id: BookId) -> Bool {
-  match self {
-    :copying(book) | :mending(book) | :lending(book, _) => id == book
-    :comparing(book, witnesses) => id == book or witnesses.has(id)
-  }
-}
-
-pub spec fn Task.alters(self, id: BookId) -> Bool {
-  self is :mending(book) | :comparing(book, _) and id == book
-}
-
 // If no seat is given, the task goes to the free scribe who suits it best.
 pub data Order { task: Task, seat: Int? = none }
 
@@ -51,82 +40,23 @@ pub type Outcome =
 
 pub data Receipt { scribe: Text, outcome: Outcome }
 
-// A copy takes enough whole leaves for the work in that hand, and other tasks are free.
-spec fn Library.cost_of(self, task: Task, hand: Hand) -> Int {
-  :copying(id) = task else return 0
-  family = @families.get(id.work) else return 0
-  family.original.size.ceil_div(hand.words_per_leaf)
-}
-
-spec fn Library.is_fair(self, task: Task, desk: Desk) -> Bool {
-  not desk.is_busy and @has_books_for(task) and @cost_of(task, desk.scribe.hand) <= @parchment
-}
-
-spec fn Library.has_books_for(self, task: Task) -> Bool {
-  match task {
-    :copying(id) => @is_on_shelf(id)
-    :comparing(id, witnesses) => @is_on_shelf(id) and every at, witness in witnesses {
-      @is_on_shelf(witness)
-        and witness.work == id.work
-        and witness != id
-        and not witnesses[..at].has(witness)
-    }
-    :mending(id) => @is_on_shelf(id) and any cell in @book(id).cells { cell is :hole(_) }
-    :lending(id, house) => @is_on_shelf(id) and every _, volume in @volumes {
-      if volume.place is :lent(borrower, _) { borrower != house }
-    }
-  }
-}
-
-// The book hangs from its parent in the tree, and differs from it only where this scribe signed.
-pub spec fn Library.is_fresh_copy(self, made: BookId, parent: BookId, scribe: Text) -> Bool {
-  act = Act { job: :copying, scribe, year: @year, book: made.number }
-  has_book(@families, made)
-    and has_book(@families, parent)
-    and made.work == parent.work
-    and @book(made).origin == :copied(parent.number, scribe, @year)
-    and families.differs_only_by(@book(made).cells, @book(parent).cells, act)
-}
-
 // Carries out an order, whose books and seat have to exist.
 pub fn Library.give(edit self, order: Order) -> Receipt {
+  // A fair order is carried out, and no other. A refused one changes nothing.
+  claim if (old self).must_accept(order) { succeeds }
+  claim if succeeds { @took_a_fair_desk(old self, order, result.scribe) }
   claim if fails { identical(self, old self) }
-  claim if succeeds {
-    @parchment == old @parchment - if result.outcome is :copied(_, _, leaves) { leaves } else { 0 }
-  }
 
-  // No copy is free, and none is made on credit.
-  claim if succeeds and order.task is :copying(_) {
-    result.outcome is :copied(_, _, leaves) and 0 < leaves <= old @parchment
-  }
+  // What it does to the parchment, to its books and to their words.
+  claim if succeeds { @paid_for(old self, result.outcome) }
+  claim if succeeds { @used_its_books(old self, order.task) }
+  claim if succeeds { @wrote_as_ordered(old self, order.task, result) }
 
-  // A fair order is carried out, and no other. The scribe who does it was free, and is now busy.
-  claim if order.seat is some(seat) and 0 <= seat < old @desks.size {
-    succeeds == (old self).is_fair(order.task, old @desks[seat])
-  }
+  // No other book changes or moves.
+  claim every id, volume in old @volumes { order.task.names(id) or @volumes.get(id) == volume }
+  claim every id, _ in old @volumes { order.task.alters(id) or @book(id) == old @book(id) }
 
-  claim if order.seat is none and any desk in old @desks { not desk.is_busy } {
-    succeeds or any desk in old @desks {
-      not desk.is_busy and not (old self).is_fair(order.task, desk)
-    }
-  }
-
-  claim if succeeds {
-    any seat, desk in old @desks {
-      (order.seat is none or order.seat == seat)
-        and (old self).is_fair(order.task, desk)
-        and result.scribe == desk.scribe.name
-        and @desks == (old @desks).with_item_at(seat, Desk { ..desk, is_busy: true })
-        and @parchment == old @parchment - (old self).cost_of(order.task, desk.scribe.hand)
-    }
-  }
-
-  // Whatever a scribe reads is on the shelf.
-  claim if succeeds {
-    every id in order.task.books() { old @volumes[id].place == :shelf }
-  }
-
-  // And he works from just the books that the order names.
+  // The scribe works from just the books that the order names.
   claim before Family.copy_book(family, number, _, _, _) {
     order.task is :copying(id) and family == old @families[id.work] and number == id.number
   }
@@ -141,38 +71,6 @@ pub fn Library.give(edit self, order: Order) -> Receipt {
       and numbers == [id.number] + witnesses.map(witness => witness.number)
       and every witness in witnesses { witness.work == id.work }
   }
-
-  // A reading that none of those books has, true or false, can't come from comparing them.
-  claim if succeeds and order.task is :comparing(id, witnesses) {
-    every place, cell in @book(id).cells {
-      cell == old @book(id).cells[place]
-        or any witness in witnesses { cell == old @book(witness).cells[place] }
-    }
-  }
-
-  // A copy or a repair is signed by the scribe who's on the receipt, with this year and that book.
-  claim if succeeds and order.task is :copying(parent) {
-    result.outcome is :copied(named, made, _)
-      and named == parent
-      and not (old @volumes).has(made)
-      and @is_fresh_copy(made, parent, result.scribe)
-  }
-
-  claim if succeeds and order.task is :mending(id) {
-    act = Act { job: :repair, scribe: result.scribe, year: @year, book: id.number }
-    families.differs_only_by(@book(id).cells, old @book(id).cells, act)
-  }
-
-  // Each book that's used is the worse for it, and can't serve another job in this decade.
-  claim if succeeds {
-    every id in order.task.books() {
-      @volumes[id].place is :desk | :lent(_, _) and @volumes[id].wear > old @volumes[id].wear
-    }
-  }
-
-  // No other book changes or moves.
-  claim every id, volume in old @volumes { order.task.names(id) or @volumes.get(id) == volume }
-  claim every id, _ in old @volumes { order.task.alters(id) or @book(id) == old @book(id) }
 
   if @objection_to(order.task) is some(refusal) { fail refusal }
   seat = order.seat else @best_free_seat(order.task) else fail Refusal.all_busy
