@@ -1,6 +1,6 @@
 // A slow model of `tend`, `wait` and `copy A`: a player who reads only what the game prints, types
 // each chore himself, passes one decade at a time, and picks his own books to copy. He shares no
-// code with tending.stet or `fullest_on_shelf`, and mustn't.
+// code with tending.stet or choosing.stet, and mustn't.
 import random
 import ./ending
 import ./library { Library }

@@ -1,5 +1,6 @@
 // Understands a line that the player types.
 import printf
+import ./choosing
 import ./houses { House }
 import ./library { BookId, Library, Order, Task }
 import ./shelfmarks
@@ -104,10 +105,10 @@ fn parse_decades(word: Str) -> Decades {
   Decades.of(count) else fail misunderstood("Time only goes forward, by a decade or more.")
 }
 
-// A work's letter stands for its fullest book on the shelf.
+// A work's letter stands for its best book on the shelf.
 fn find_book_to_copy(word: Str, library: Library) -> BookId {
   work = find_work(word, library) else return find_book(word, library)
-  library.fullest_on_shelf(work)
+  choosing.best_to_copy(library, work)
     else fail misunderstood("No book of {shelfmarks.of_work(work)} is on the shelf.")
 }
 

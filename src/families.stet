@@ -40,18 +40,6 @@ pub data Book {
 
 pub fn Book.page(self) -> List<Reading> { @cells.map(cell => cell.reading()) }
 
-// The words that can be read, right or wrong, less those that a mender guessed in this very book,
-// whose number is given.
-pub fn Book.words_kept(self, number: Int) -> Int {
-  claim result == @cells.count(cell => match cell {
-    :authentic(_) => true
-    :hole(_) | :changed(:skip, _, _) => false
-    :changed(_, act, _) => act.job == :copying or act.book != number
-  })
-
-  @cells.count(cell => cell.reading() is :word(_) and not cell.was_mended_in(number))
-}
-
 pub fn Book.hole_count(self) -> Int { @cells.count(cell => cell.reading() == :hole) }
 
 // A book's number is its position in `books`. The original exists only in proofs, so no code that
@@ -112,6 +100,19 @@ pub fn Family.new(passage: Passage) -> Family {
 }
 
 pub fn Family.word_count(self) -> Size { @books[0].cells.size }
+
+// The words that can be read in a book, right or wrong, less those that a mender guessed in that
+// very book.
+pub fn Family.words_kept(self, number: Int) -> Int {
+  require 0 <= number < @books.size
+  claim result == @books[number].cells.count(cell => match cell {
+    :authentic(_) => true
+    :hole(_) | :changed(:skip, _, _) => false
+    :changed(_, act, _) => act.job == :copying or act.book != number
+  })
+
+  @books[number].cells.count(cell => cell.reading() is :word(_) and not cell.was_mended_in(number))
+}
 
 // Adds a copy of the parent, and returns its number.
 pub fn Family.copy_book(edit self, parent: Int, scribe: Scribe, year: Int, edit rng: Rng) -> Int {

@@ -148,20 +148,20 @@ test "what a scribe writes doesn't depend on which words are the author's" (seed
 test "a mender's guess, even a right one, isn't a kept word while it stands in the book he mended" {
   var rng = random.new(1), family = family_of("amen ".repeat(100))
   _ = family.copy_book(0, Scribe { name: "Bede", hand: :steady }, 800, edit rng)
-  expect family.books[1].words_kept(1) == 100
+  expect family.words_kept(1) == 100
   holes = family.damage(Mishap { peril: :damp, year: 810, book: 0 }, edit rng)
   expect holes > 0 and family.mend(0, "Odo", 810, edit rng) == holes
-  expect family.books[0].words_kept(0) == 100 - holes
+  expect family.words_kept(0) == 100 - holes
 
   // It's a word like any other in a book that it's copied or compared into.
   _ = family.copy_book(0, odo, 820, edit rng)
-  expect family.books[2].words_kept(2) == family.books[2].page().count(seen => seen != :skipped)
+  expect family.words_kept(2) == family.books[2].page().count(seen => seen != :skipped)
   while family.books[1].hole_count() < 100 {
     _ = family.damage(Mishap { peril: :mice, year: 820, book: 1 }, edit rng)
   }
 
   _ = family.compare([1, 0], :learned, edit rng)
-  expect family.books[1].words_kept(1) == 100
+  expect family.words_kept(1) == 100
 }
 
 test "a copyist's guess is a kept word" {
@@ -169,5 +169,5 @@ test "a copyist's guess is a kept word" {
   _ = family.damage(Mishap { peril: :damp, year: 800, book: 0 }, edit rng)
   book = family.books[family.copy_book(0, odo, 800, edit rng)]
   expect book.cells.any(cell => cell is :changed(:guess(_), _, _))
-  expect book.words_kept(1) == book.page().count(seen => seen is :word(_))
+  expect family.words_kept(1) == book.page().count(seen => seen is :word(_))
 }

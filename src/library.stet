@@ -112,7 +112,7 @@ pub fn Library.book(self, id: BookId) -> read Book { @families[id.work].books[id
 
 pub fn Library.condition(self, id: BookId) -> Condition { condition_at(@volumes[id].wear) }
 
-spec fn Library.is_on_shelf(self, id: BookId) -> Bool {
+pub spec fn Library.is_on_shelf(self, id: BookId) -> Bool {
   @volumes.get(id) is some(Volume { place: :shelf, .. })
 }
 
@@ -123,56 +123,6 @@ pub fn Library.all_books(self, work: Int) -> List<BookId> {
 
 pub fn Library.survivors(self, work: Int) -> List<BookId> {
   @all_books(work).filter(id => @volumes[id].place is not :lost(_, _))
-}
-
-// The work's best book to copy, as far as anyone in the library can tell. Holes, skips and its
-// own mender's guesses count against a book. Other wrong words can't, since only the original would
-// show them.
-pub fn Library.fullest_on_shelf(self, work: Int) -> BookId? {
-  claim if result is some(best) { best.work == work and @is_on_shelf(best) }
-
-  // No book on the shelf is passed over for none, for one with fewer words, or for a newer equal.
-  claim every number, book in @families[work].books {
-    if @is_on_shelf(BookId { work, number }) {
-      result is some(best)
-        and book.words_kept(number) <= @book(best).words_kept(best.number)
-        and (best.number <= number or book.words_kept(number) < @book(best).words_kept(best.number))
-    }
-  }
-
-  on_shelf = @all_books(work).filter(id => @volumes[id].place == :shelf)
-  on_shelf.max_by(id => @book(id).words_kept(id.number))
-}
-
-// The same books of this work are on both shelves. They read alike, and were mended in the same
-// places. The originals may differ, and so may the rest of the words' histories, the books' wear
-// and checks, and all the books that are elsewhere.
-spec fn shelves_read_alike(a: Library, b: Library, work: Int) -> Bool {
-  0 <= work < min(a.families.size, b.families.size)
-    and a.families[work].books.size == b.families[work].books.size
-    and every number, book in a.families[work].books {
-      id = BookId { work, number }
-      other = b.families[work].books[number]
-      a.is_on_shelf(id) == b.is_on_shelf(id)
-        and if a.is_on_shelf(id) {
-          families.read_alike(book, other) and every place, cell in book.cells {
-            cell.was_mended_in(number) == other.cells[place].was_mended_in(number)
-          }
-        }
-    }
-}
-
-pub proof fn choosing_is_blind(a: Library, b: Library, work: Int) {
-  require shelves_read_alike(a, b, work)
-  claim if a.fullest_on_shelf(work) returns in_a and b.fullest_on_shelf(work) returns in_b {
-    in_a == in_b
-  }
-
-  prove every number, book in a.families[work].books {
-    if a.is_on_shelf(BookId { work, number }) {
-      book.words_kept(number) == b.families[work].books[number].words_kept(number)
-    }
-  }
 }
 
 pub fn Library.is_lending_to(self, house: House) -> Bool {

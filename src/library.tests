@@ -1,3 +1,5 @@
+import ./choosing
+
 const a1 = BookId { work: 0, number: 0 }
 const a2 = BookId { work: 0, number: 1 }
 const a3 = BookId { work: 0, number: 2 }
@@ -307,16 +309,17 @@ test "a book stays checked through any job or loan, until it gains a hole" (seed
   }
 }
 
-test "the fullest book is the oldest of equals, however worn, but has to be on the shelf" {
+// This one is here, and not beside choosing.stet, because it sets the books' wear and place.
+test "the best book to copy is the oldest of equals, however worn, but has to be on the shelf" {
   var library = Library(passages.parse("amen"), random.new(1))
   _ = library.assign(:copying(a1))
   expect library.book(a2).page() == library.book(a1).page()
-  expect library.fullest_on_shelf(0) is none
+  expect choosing.best_to_copy(library, 0) is none
 
   library.volumes[a1] = Volume { wear: 99, place: :shelf }
   library.volumes[a2] = Volume { place: :shelf, is_checked: true }
-  expect library.fullest_on_shelf(0) == a1
+  expect choosing.best_to_copy(library, 0) == a1
 
   library.volumes[a1].place = each(Place.desk, Place.lent(:fulda, 820), Place.lost(:burned, 800))
-  expect library.fullest_on_shelf(0) == a2
+  expect choosing.best_to_copy(library, 0) == a2
 }

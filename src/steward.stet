@@ -1,5 +1,6 @@
 // Gives orders when the player would rather not. He keeps the shelves full, but never compares
 // or mends books, so a player who does can beat him.
+import ./choosing
 import ./library { Library, Order, Receipt, Task }
 
 // He copies a work once even its newest book is this worn.
@@ -23,10 +24,10 @@ fn wishes(game: Library) -> List<Task> {
   for work in 0..game.families.size {
     survivors = game.survivors(work)
     least_wear = survivors.map(id => game.volumes[id].wear).min() else continue
-    fullest = game.fullest_on_shelf(work) else continue
-    if least_wear >= worrying_wear { copies.push((least_wear, :copying(fullest))) }
+    best = choosing.best_to_copy(game, work) else continue
+    if least_wear >= worrying_wear { copies.push((least_wear, :copying(best))) }
     for id in survivors {
-      if id != fullest and game.volumes[id].place == :shelf { loans.push(:lending(id, :fulda)) }
+      if id != best and game.volumes[id].place == :shelf { loans.push(:lending(id, :fulda)) }
     }
   }
 
