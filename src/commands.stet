@@ -1,14 +1,15 @@
 // Understands a line that the player types.
 import printf
-import ./choosing
 import ./houses { House }
-import ./library { BookId, Library, Order, Task }
+import ./library { BookId, Library, Task }
 import ./shelfmarks
 
 pub type Decades = Int where it >= 1
 
+// A scribe's name is as the player typed it, in small letters, and may be nobody's.
 pub type Command =
-  | order(Order)
+  | order(Task, scribe: Text?)
+  | copy_work(Int, scribe: Text?)
   | next(Decades)
   | auto(Decades)
   | tend(works: List<Int>)
@@ -26,7 +27,7 @@ pub data Misunderstood { reply: Text }
 // These make compare and lend read like English. Elsewhere they may be a work's letters.
 const fillers: List<Text> = ["with", "against", "and", "to"]
 
-// Any book or scribe in the result exists.
+// Any book or work in the result exists.
 pub fn parse(line: Str, library: Library) -> Command {
   plain_line = line.lower_ascii().replace(",", " ")
   var words = plain_line.words().list()
@@ -37,8 +38,7 @@ pub fn parse(line: Str, library: Library) -> Command {
   if words is ["compare" | "lend", ..] { words.retain(word => not fillers.has(word)) }
   size = words.size
   if size > 2 and words[size - 2] == "by" {
-    task = parse_task(words[..size - 2], library)
-    return :order(Order { task, seat: find_seat(words[size - 1], library) })
+    return parse_order(words[..size - 2], words[size - 1], library)
   }
 
   match words {
@@ -57,13 +57,21 @@ pub fn parse(line: Str, library: Library) -> Command {
     ["shelf"] => :shelf
     ["help" | "?"] => :help
     ["quit"] => :quit
-    else => :order(Order { task: parse_task(words, library) })
+    else => parse_order(words, none, library)
   }
+}
+
+fn parse_order(words: [Str], scribe: Str?, library: Library) -> Command {
+  if words is ["copy", name] and find_work(name, library) is some(work) {
+    return :copy_work(work, scribe)
+  }
+
+  :order(parse_task(words, library), scribe)
 }
 
 fn parse_task(words: [Str], library: Library) -> Task {
   match words {
-    ["copy", name] => :copying(find_book_to_copy(name, library))
+    ["copy", book] => :copying(find_book(book, library))
     ["copy", ..] => fail misunderstood("Name one book to copy, as in: copy A1")
     ["compare", book, _, ..] => {
       :comparing(find_book(book, library), words[2..].map(other => find_book(other, library)))
@@ -105,13 +113,6 @@ fn parse_decades(word: Str) -> Decades {
   Decades.of(count) else fail misunderstood("Time only goes forward, by a decade or more.")
 }
 
-// A work's letter stands for its best book on the shelf.
-fn find_book_to_copy(word: Str, library: Library) -> BookId {
-  work = find_work(word, library) else return find_book(word, library)
-  choosing.best_to_copy(library, work)
-    else fail misunderstood("No book of {shelfmarks.of_work(work)} is on the shelf.")
-}
-
 fn find_book(word: Str, library: Library) -> BookId {
   name = word.upper_ascii()
   library.volumes.keys().first_where(id => shelfmarks.of_book(id) == name)
@@ -124,11 +125,6 @@ fn find_work(word: Str, library: Library) -> Int? {
   }
 
   none
-}
-
-fn find_seat(word: Str, library: Library) -> Int {
-  library.desks.find_where(desk => desk.scribe.name.equals_no_case_ascii(word))
-    else fail misunderstood("No scribe here is called {word}.")
 }
 
 fn misunderstood(reply: Str) -> Misunderstood {

@@ -13,12 +13,12 @@ fn reply_to(line: Str) -> Text {
   "understood"
 }
 
-expect understood("  COPY a1 ") == :order(Order { task: :copying(a1) })
-expect understood("copy a") == understood("copy A1")
-expect understood("copy B by Bede") == :order(Order { task: :copying(b1), seat: 1 })
-expect understood("mend B1 by bede") == :order(Order { task: :mending(b1), seat: 1 })
-expect understood("compare A1 with B1, and A1") == :order(Order { task: :comparing(a1, [b1, a1]) })
-expect understood("lend A1 to Iona") == :order(Order { task: :lending(a1, :iona) })
+expect understood("  COPY a1 ") == :order(:copying(a1), none)
+expect understood("copy a") == :copy_work(0, none)
+expect understood("copy B by Bede") == :copy_work(1, "bede")
+expect understood("mend B1 by bede") == :order(:mending(b1), "bede")
+expect understood("compare A1 with B1, and A1") == :order(:comparing(a1, [b1, a1]), none)
+expect understood("lend A1 to Iona") == :order(:lending(a1, :iona), none)
 expect understood("n") == :next(1) and understood("next 12") == :next(12)
 expect understood("auto") == :auto(1) and understood("auto 50") == :auto(50)
 expect understood("read b") == :read_work(1) and understood("read b1") == :read_book(b1)
@@ -29,8 +29,6 @@ expect understood("wait") == :wait and reply_to("wait 3").starts_with("Nobody un
 
 expect reply_to("copy A2") == "There's no book A2. Books have names such as A1."
 expect reply_to("copy \u{1b}") == "There's no book \u{fffd}. Books have names such as A1."
-expect reply_to("copy A1 by Zed") == "No scribe here is called zed."
-expect reply_to("copy A by Zed") == "No scribe here is called zed."
 expect reply_to("copy A1 B1") == "Name one book to copy, as in: copy A1"
 expect reply_to("compare A1").starts_with("Name a book to correct")
 expect reply_to("lend A1 Rome").starts_with("Name a book, and Fulda")
@@ -43,12 +41,6 @@ test "any line gets a command or a reply" (line: Text) { expect not reply_to(lin
 test "a work whose letters spell a word can be read" {
   library = Library(passages.parse("amen\n\n".repeat(535)), random.new(1))
   expect parse("read TO", library) == :read_work(534)
-}
-
-test "a work whose letters spell a word can be copied" {
-  library = Library(passages.parse("amen\n\n".repeat(535)), random.new(1))
-  expect parse("copy TO", library) == parse("copy TO1", library)
-  expect parse("copy BY by Odo", library) == parse("copy BY1 by Odo", library)
 }
 
 test "tend takes nothing but works' letters, each once" {

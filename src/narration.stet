@@ -1,5 +1,6 @@
 // Tells the player what's on the shelves and what has happened. Nothing here lets on which words
 // are wrong, since nobody in the library would know.
+import printf
 import unicode
 import unicode/wrapping
 import ./library { BookId, Event, Gift, Library, Place, Receipt, Refusal }
@@ -90,6 +91,8 @@ pub fn work_done(year: Int, receipts: [Receipt]) -> List<Text> {
 
 pub fn refusal(reason: Refusal) -> Text {
   match reason {
+    :no_book_on_shelf(work) => "No book of {of_work(work)} is on the shelf."
+    :no_such_scribe(name) => "No scribe here is called {printf.replace_control_chars(name)}."
     :not_on_shelf(id, place) => "{of_book(id)} {whereabouts(place)}."
     :same_book_twice => "Name each book only once."
     :different_works => "Only books of the same work can be compared."

@@ -22,7 +22,10 @@ pub fn Task.books(self) -> List<BookId> {
 // If no seat is given, the task goes to the free scribe who suits it best.
 pub data Order { task: Task, seat: Int? = none }
 
+// The first two come from looking for an order's book and scribe, and the others from `give`.
 pub type Refusal =
+  | no_book_on_shelf(work: Int)
+  | no_such_scribe(Text)
   | not_on_shelf(BookId, Place)
   | same_book_twice
   | different_works

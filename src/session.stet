@@ -1,6 +1,7 @@
 // A game as a conversation: each line from the player gets some lines in reply.
+import ./choosing
 import ./commands { Command }
-import ./library { Library }
+import ./library { Library, Order, Refusal, Task }
 import ./narration
 import ./reading
 import ./steward
@@ -61,18 +62,24 @@ pub fn Session.reply_to(edit self, line: Str) -> List<Text> uses nothing {
 }
 
 fn Session.obey(edit self, command: Command) -> List<Text> {
-  claim command is :order(_) | :next(_) | :auto(_) | :wait or identical(@game, old @game)
+  claim command is :order(_, _) | :copy_work(_, _) | :next(_) | :auto(_) | :wait
+    or identical(@game, old @game)
 
   // No order is given but the player's own and the chores for the works that he tends, unless he
   // has asked for the steward.
   claim before Library.give(_, order) {
-    command == :order(order)
+    asks_for(command, order, old @game)
       or command is :auto(_)
       or (command is :next(_) | :wait and tending.is_chore(order, old @tended))
   }
 
   match command {
-    :order(order) => [narration.receipt(@game.give(order))]
+    :order(task, scribe) => @give(task, scribe)
+    :copy_work(work, scribe) => {
+      // An empty shelf is reported before anything about the scribe.
+      book = choosing.best_to_copy(@game, work) else fail Refusal.no_book_on_shelf(work)
+      @give(:copying(book), scribe)
+    }
     :next(decades) => @pass(decades, has_steward: false)
     :auto(decades) => @pass(decades, has_steward: true)
     :tend(works) => {
@@ -91,6 +98,35 @@ fn Session.obey(edit self, command: Command) -> List<Text> {
       []
     }
   }
+}
+
+// It's the task that the player typed, or a copy of the best book of the work that he named. It
+// goes to the scribe that he named, if he named one.
+spec fn asks_for(command: Command, order: Order, game: Library) -> Bool {
+  match command {
+    :order(task, scribe) => order.task == task and is_addressed_to(order, scribe, game)
+    :copy_work(work, scribe) => order.task is :copying(id)
+      and choosing.best_to_copy(game, work) == id
+      and is_addressed_to(order, scribe, game)
+    else => false
+  }
+}
+
+spec fn is_addressed_to(order: Order, scribe: Text?, game: Library) -> Bool {
+  name = scribe else return order.seat is none
+  order.seat is some(seat)
+    and game.desks.get(seat) is some(desk)
+    and desk.scribe.name.equals_no_case_ascii(name)
+}
+
+fn Session.give(edit self, take task: Task, scribe: Text?) -> List<Text> {
+  seat = scribe.map(name => seat_of(@game, name))
+  [narration.receipt(@game.give(Order { task, seat }))]
+}
+
+fn seat_of(game: Library, name: Str) -> Int {
+  game.desks.find_where(desk => desk.scribe.name.equals_no_case_ascii(name))
+    else fail Refusal.no_such_scribe(name)
 }
 
 fn Session.still_tended(self) -> List<Int> {

@@ -124,6 +124,32 @@ test "the player reads just what a book at home says, and nothing of any other" 
   }
 }
 
+test "an order goes to the scribe that it names, in any capitals, if there is one" {
+  var sitting = start(1).0
+  order = each("copy A1", "copy A")
+  expect sitting.reply_to("{order} by Zed") == ["No scribe here is called zed."]
+  expect sitting.reply_to("{order} by \u{1b}") == ["No scribe here is called \u{fffd}."]
+  expect sitting.reply_to("{order} by BEDE")[0].starts_with("Bede copies A1 ")
+}
+
+test "an unknown scribe is reported after an unknown book or an empty shelf, and before the rest" {
+  var sitting = start(1).0
+  _ = sitting.reply_to("copy A1")
+  expect sitting.reply_to("copy A3 by Zed") == ["There's no book A3. Books have names such as A1."]
+  expect sitting.reply_to("copy A by Zed") == ["No book of A is on the shelf."]
+  expect sitting.reply_to(each("copy A1 by Zed", "mend B1 by Zed"))
+    == ["No scribe here is called zed."]
+}
+
+test "a work whose letters spell a word can be copied" {
+  var by_letter = Session(Library(passages.parse("amen\n\n".repeat(535)), random.new(1)))
+  var by_name = copy by_letter
+  (work, scribe) = each(("TO", ""), ("BY", " by Odo"))
+  reply = by_letter.reply_to("copy {work}{scribe}")
+  expect reply == ["Odo copies {work}1 onto 1 leaf. The new book is {work}2."]
+  expect reply == by_name.reply_to("copy {work}1{scribe}")
+}
+
 test "tend replaces the list, which the shelf shows unless it's empty" {
   var sitting = start(1).0
   plain_shelf = sitting.reply_to("shelf")
