@@ -1,12 +1,6 @@
-import random
-import ./passages
+import ./fixtures { a1, b1, library_of, library_of_amens }
 
-const a1 = BookId { work: 0, number: 0 }
-const b1 = BookId { work: 1, number: 0 }
-
-fn understood(line: Str) -> Command {
-  parse(line, Library(passages.parse("one\n\ntwo"), random.new(1)))
-}
+fn understood(line: Str) -> Command { parse(line, library_of("one\n\ntwo")) }
 
 fn reply_to(line: Str) -> Text {
   _ = understood(line) catch e { return e.reply }
@@ -39,7 +33,7 @@ expect reply_to("next by Odo") == "Nobody understands that. Type help for the co
 test "any line gets a command or a reply" (line: Text) { expect not reply_to(line).is_empty() }
 
 test "a work whose letters spell a word can be read" {
-  library = Library(passages.parse("amen\n\n".repeat(535)), random.new(1))
+  library = library_of_amens(535)
   expect parse("read TO", library) == :read_work(534)
 }
 
@@ -49,7 +43,7 @@ test "tend takes nothing but works' letters, each once" {
 }
 
 test "a work whose letters spell a word can be tended" {
-  library = Library(passages.parse("amen\n\n".repeat(1000)), random.new(1))
+  library = library_of_amens(1000)
   expect parse("tend ALL BY A", library) == :tend([999, 76, 0])
   expect parse("tend ALL", library) is :tend(works) and works.size == 1000
 }

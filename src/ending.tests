@@ -1,6 +1,6 @@
 import random
 import ./families { Mishap }
-import ./library { Order }
+import ./fixtures { a1, assign }
 import ./random_play
 
 const copied = Act { job: :copying, scribe: "Odo", year: 900, book: 1 }
@@ -36,7 +36,7 @@ test "each change is traced to its act, and each hole to its mishap" {
 test "the report sets the best book beside the original, above the tree" {
   originals = passages.parse("# Amen\nAlpha omega. Amen!")
   var game = Library(originals, random.new(1))
-  _ = game.give(Order { task: :copying(BookId { work: 0, number: 0 }) })
+  _ = assign(edit game, :copying(a1))
   expect report(game, originals)[3..].join("\n") == """
 
     --- A  Amen ---

@@ -1,34 +1,24 @@
 import ./choosing
-
-const a1 = BookId { work: 0, number: 0 }
-const a2 = BookId { work: 0, number: 1 }
-const a3 = BookId { work: 0, number: 2 }
-const b1 = BookId { work: 1, number: 0 }
-const c1 = BookId { work: 2, number: 0 }
-const d1 = BookId { work: 3, number: 0 }
+import ./fixtures { a1, a2, a3, assign, b1, c1, d1, library_of, library_of_amens }
 
 // Four works of 30 words, which take 3 leaves each, or 2 in a hasty hand.
 fn small_library(seed: Int = 1) -> Library {
-  Library(
-    passages.parse(("the goat fears the frost ".repeat(6) + "\n\n").repeat(4)),
-    random.new(seed),
-  )
+  library_of(("the goat fears the frost ".repeat(6) + "\n\n").repeat(4), seed)
 }
-
-fn Library.assign(edit self, take task: Task) -> Receipt { @give(Order { task }) }
 
 test "a copy takes parchment and a scribe, and the best copyist goes first" {
   var library = small_library()
   expect library.parchment == 6
-  expect library.assign(:copying(a1)) == Receipt { scribe: "Odo", outcome: :copied(a1, a2, 3) }
-  expect library.assign(:copying(b1)).scribe == "Bede" and library.parchment == 1
-  expect library.assign(:copying(c1)) fails :short_of_parchment("Alcuin", 3)
+  expect assign(edit library, :copying(a1))
+    == Receipt { scribe: "Odo", outcome: :copied(a1, a2, 3) }
+  expect assign(edit library, :copying(b1)).scribe == "Bede" and library.parchment == 1
+  expect assign(edit library, :copying(c1)) fails :short_of_parchment("Alcuin", 3)
 }
 
 test "the first parchment covers half of the works or the longest, whichever takes more" {
   (lengths, leaves) = each(([31, 1, 1], 4), ([1, 1, 31], 4), ([20, 20, 20], 3), ([20, 20, 30], 4))
   text = lengths.map(length => "amen ".repeat(length)).join("\n\n")
-  expect Library(passages.parse(text), random.new(1)).parchment == leaves
+  expect library_of(text).parchment == leaves
 }
 
 test "a scribe does one job in a decade" {
@@ -36,32 +26,32 @@ test "a scribe does one job in a decade" {
   library.parchment = 100
   expect library.give(Order { task: :copying(a1), seat: 2 }).scribe == "Alcuin"
   expect library.give(Order { task: :copying(b1), seat: 2 }) fails :busy("Alcuin")
-  _ = library.assign(:copying(b1))
-  _ = library.assign(:copying(c1))
-  expect library.assign(:copying(d1)) fails :all_busy
+  _ = assign(edit library, :copying(b1))
+  _ = assign(edit library, :copying(c1))
+  expect assign(edit library, :copying(d1)) fails :all_busy
 }
 
 test "a book is used once in a decade, and a new one isn't ready yet" {
   var library = small_library()
-  _ = library.assign(:copying(a1))
-  expect library.assign(:copying(a1)) fails :not_on_shelf(a1, :desk)
-  expect library.assign(:copying(a2)) fails :not_on_shelf(a2, :desk)
+  _ = assign(edit library, :copying(a1))
+  expect assign(edit library, :copying(a1)) fails :not_on_shelf(a1, :desk)
+  expect assign(edit library, :copying(a2)) fails :not_on_shelf(a2, :desk)
 }
 
 test "pointless work is refused" {
   var library = small_library()
-  expect library.assign(:comparing(a1, [a1])) fails :same_book_twice
-  expect library.assign(:comparing(a1, [b1])) fails :different_works
-  expect library.assign(:mending(a1)) fails :no_holes(a1)
+  expect assign(edit library, :comparing(a1, [a1])) fails :same_book_twice
+  expect assign(edit library, :comparing(a1, [b1])) fails :different_works
+  expect assign(edit library, :mending(a1)) fails :no_holes(a1)
 }
 
 test "a new decade frees the scribes and the books" {
   var library = small_library()
-  _ = library.assign(:copying(a1))
+  _ = assign(edit library, :copying(a1))
   _ = library.pass_decade()
   expect library.year == 810
   expect library.desks.all(desk => not desk.is_busy)
-  expect library.assign(:comparing(a2, [a1])).scribe == "Alcuin"
+  expect assign(edit library, :comparing(a2, [a1])).scribe == "Alcuin"
 }
 
 test "a neglected library is lost within two centuries, and each loss is told once" (seed: Int) {
@@ -73,7 +63,7 @@ test "a neglected library is lost within two centuries, and each loss is told on
     expect events.count(event => event is :book_lost(id, _) and id.work == work) == 1
   }
 
-  expect library.assign(:copying(a1)) fails :not_on_shelf(a1, :lost(_, _))
+  expect assign(edit library, :copying(a1)) fails :not_on_shelf(a1, :lost(_, _))
 }
 
 test "scribes are replaced, by men with different names and a mix of hands" (seed: Int) {
@@ -94,11 +84,11 @@ test "five centuries bring enough parchment to copy everything only a few times"
 
 test "a lent book isn't at hand, and a house borrows one at a time" {
   var library = small_library()
-  expect library.assign(:lending(a1, :iona)).outcome == :lent(a1, :iona, 840)
+  expect assign(edit library, :lending(a1, :iona)).outcome == :lent(a1, :iona, 840)
   _ = library.pass_decade()
-  expect library.assign(:copying(a1)) fails :not_on_shelf(a1, :lent(:iona, 840))
-  expect library.assign(:lending(b1, :iona)) fails :already_borrowing(:iona)
-  expect library.assign(:lending(b1, :fulda)).outcome == :lent(b1, :fulda, 830)
+  expect assign(edit library, :copying(a1)) fails :not_on_shelf(a1, :lent(:iona, 840))
+  expect assign(edit library, :lending(b1, :iona)) fails :already_borrowing(:iona)
+  expect assign(edit library, :lending(b1, :fulda)).outcome == :lent(b1, :fulda, 830)
 }
 
 test "a lent book comes back unharmed, on time and with its gift, or never" (
@@ -106,7 +96,7 @@ test "a lent book comes back unharmed, on time and with its gift, or never" (
   seed: Int,
 ) {
   var library = small_library(seed), events = List<Event>()
-  _ = library.assign(:lending(a1, house))
+  _ = assign(edit library, :lending(a1, house))
   while library.year < 800 + house.years {
     expect library.volumes[a1].place is :lent(_, _)
     events = library.pass_decade()
@@ -128,13 +118,13 @@ test "a lent book comes back unharmed, on time and with its gift, or never" (
 test "lending can't keep a book from falling apart" {
   var library = small_library()
   library.volumes[a1].wear = 97
-  _ = library.assign(:lending(a1, each(House.all)))
+  _ = assign(edit library, :lending(a1, each(House.all)))
   expect library.pass_decade().has(:book_lost(a1, :crumbled))
 }
 
 // A1 says "friend", while A2 and A3 share the mistake "fiend". All three are on the shelf.
 fn library_with_shared_mistake(seed: Int) -> Library {
-  var library = Library(passages.parse("friend"), random.new(seed))
+  var library = library_of("friend", seed)
   odo = Scribe { name: "Odo", hand: :learned }
   for parent in [0, 1] {
     while library.families[0].books.size == parent + 1 {
@@ -172,7 +162,7 @@ test "a witness has to be on the shelf too" {
   var library = library_with_shared_mistake(1)
   place = each(Place.desk, :lent(:toledo, 900), :lost(:burned, 800))
   library.volumes[a1].place = place
-  expect library.assign(:comparing(a3, [a2, a1])) fails :not_on_shelf(a1, place)
+  expect assign(edit library, :comparing(a3, [a2, a1])) fails :not_on_shelf(a1, place)
 }
 
 test "a hole that the compared books share isn't filled from a lost book" {
@@ -192,7 +182,7 @@ test "the monk of Iona copies the book that he was lent, mistake and all" {
   for seed in 0..20 {
     var library = library_with_shared_mistake(seed)
     library.volumes[a1].place = :lost(:burned, 800)
-    _ = library.assign(:lending(a2, :iona))
+    _ = assign(edit library, :lending(a2, :iona))
     for _ in 0..4 { _ = library.pass_decade() }
     gift = library.families[0].books.get(3) else continue
     expect gift.origin == :copied(a2.number, "a monk of Iona", 840)
@@ -207,7 +197,7 @@ test "the monk of Iona copies the book that he was lent, mistake and all" {
 test "an order goes to the best free copyist, even if only a hasty one could afford it" {
   var library = small_library()
   library.parchment = 2
-  expect library.assign(:copying(a1)) fails :short_of_parchment("Odo", 3)
+  expect assign(edit library, :copying(a1)) fails :short_of_parchment("Odo", 3)
   expect library.give(Order { task: :copying(a1), seat: 1 }).outcome == :copied(a1, a2, 2)
   expect library.parchment == 0
 }
@@ -260,8 +250,8 @@ test "a scribe serves for 30 to 60 years" (seed: u8) {
 
 test "a loan is carried by the scribe who's least missed" {
   var library = small_library()
-  expect library.assign(:lending(a1, :fulda)).scribe == "Bede"
-  expect library.assign(:lending(b1, :iona)).scribe == "Alcuin"
+  expect assign(edit library, :lending(a1, :fulda)).scribe == "Bede"
+  expect assign(edit library, :lending(b1, :iona)).scribe == "Alcuin"
 }
 
 test "Toledo keeps a book that would crumble at home, though it may never come back" {
@@ -269,7 +259,7 @@ test "Toledo keeps a book that would crumble at home, though it may never come b
   for seed in 0..40 {
     var library = small_library(seed)
     library.volumes[a1].wear = 70
-    _ = library.assign(:lending(a1, :toledo))
+    _ = assign(edit library, :lending(a1, :toledo))
     for _ in 0..10 { _ = library.pass_decade() }
     places.push(library.volumes[a1].place)
   }
@@ -280,7 +270,7 @@ test "Toledo keeps a book that would crumble at home, though it may never come b
 
 test "a book on loan keeps its work and the game alive" {
   var library = library_with_shared_mistake(1)
-  _ = library.assign(:lending(a1, :toledo))
+  _ = assign(edit library, :lending(a1, :toledo))
   for id in [a2, a3] { library.volumes[id].wear = fatal_wear }
   expect library.pass_decade().count(event => event is :work_lost(_)) == 0
   expect library.survivors(0) == [a1] and not library.is_over()
@@ -292,16 +282,16 @@ fn Library.checked_books(self) -> List<BookId> {
 
 test "an accepted comparison checks just its first book, even if it finds nothing" {
   var library = library_with_shared_mistake(1)
-  expect library.assign(:comparing(a2, [a2])) fails :same_book_twice
+  expect assign(edit library, :comparing(a2, [a2])) fails :same_book_twice
   expect library.checked_books().is_empty()
-  expect library.assign(:comparing(a3, [a2])).outcome == :corrected(a3, 0)
+  expect assign(edit library, :comparing(a3, [a2])).outcome == :corrected(a3, 0)
   expect library.checked_books() == [a3]
 }
 
 test "a book stays checked through any job or loan, until it gains a hole" (seed: u8) {
   var library = library_with_shared_mistake(seed)
   library.volumes[a3].is_checked = true
-  _ = library.assign(each(Task.copying(a3), :comparing(a2, [a3]), :lending(a3, :iona)))
+  _ = assign(edit library, each(Task.copying(a3), :comparing(a2, [a3]), :lending(a3, :iona)))
   while not library.is_over() {
     _ = library.pass_decade()
     expect library.volumes[a3].is_checked == (library.book(a3).hole_count() == 0)
@@ -311,8 +301,8 @@ test "a book stays checked through any job or loan, until it gains a hole" (seed
 
 // This one is here, and not beside choosing.stet, because it sets the books' wear and place.
 test "the best book to copy is the oldest of equals, however worn, but has to be on the shelf" {
-  var library = Library(passages.parse("amen"), random.new(1))
-  _ = library.assign(:copying(a1))
+  var library = library_of_amens(1)
+  _ = assign(edit library, :copying(a1))
   expect library.book(a2).page() == library.book(a1).page()
   expect choosing.best_to_copy(library, 0) is none
 

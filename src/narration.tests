@@ -1,17 +1,10 @@
-import random
-import ./library { Order }
-import ./passages
+import ./fixtures { a1, assign, b1, library_of }
 
-const a1 = BookId { work: 0, number: 0 }
-const b1 = BookId { work: 1, number: 0 }
-
-fn two_works() -> Library {
-  Library(passages.parse("# Rain\none\n# Snow\ntwo"), random.new(1))
-}
+fn two_works() -> Library { library_of("# Rain\none\n# Snow\ntwo") }
 
 test "the shelf shows each work's cost and books, and who is busy" {
   var game = two_works()
-  expect receipt(game.give(Order { task: :copying(a1) }))
+  expect receipt(assign(edit game, :copying(a1)))
     == "Odo copies A1 onto 1 leaf. The new book is A2."
   expect shelf(game) == [
     "",

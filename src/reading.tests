@@ -1,5 +1,5 @@
 import random
-import ./passages
+import ./fixtures { a1, library_of, with_skips }
 
 test "books are lined up, and a place that all of them skip leaves no trace" {
   first: List<Reading> = [:word("The"), :word("goat"), :skipped, :word("fears"), :word("frost.")]
@@ -12,11 +12,7 @@ test "books that read the same are shown the same, wherever their scribes skippe
   var rng = random.new(seed)
   marks = [Reading.word("holy"), :word("holy"), :word("Lord"), :hole]
   passage = List.filled_by(rng.between(1, 12), _ => marks[rng.below(marks.size)])
-  pages = List.filled_by(3, _ => {
-    var page = copy passage
-    for _ in 0..4 { page.insert(rng.between(0, page.size), :skipped) }
-    page
-  })
+  pages = List.filled_by(3, _ => with_skips(passage, 4, edit rng))
 
   names: List<Text> = ["A1", "A2", "A3"]
   expect interlinear(names, pages) == interlinear(names, List.filled(3, passage))
@@ -36,8 +32,7 @@ test "a long work is broken to fit the page, and loses no word" {
 }
 
 test "a lost book can't be read" {
-  var game = Library(passages.parse("One two."), random.new(1))
-  a1 = BookId { work: 0, number: 0 }
+  var game = library_of("One two.")
   expect book(game, a1) == ["A1  One two."] and work(game, 0) == book(game, a1)
 
   while not game.is_over() { _ = game.pass_decade() }

@@ -1,4 +1,4 @@
-import ./fixtures { page_of }
+import ./fixtures { page_of, with_skips }
 
 // The page as it looks after the changes.
 fn changed(page: [Reading], changes: [Change?]) -> Text {
@@ -146,13 +146,6 @@ fn corrected(pages: [List<Reading>]) -> List<Reading> {
   List
     .filled_by(followed.size, place => pages[followed[place]][place])
     .filter(reading => reading != :skipped)
-}
-
-// A page that reads like the passage, with skips that may be anywhere.
-fn with_skips(passage: [Reading], skips: Int, edit rng: Rng) -> List<Reading> {
-  var page = copy passage
-  for _ in 0..skips { page.insert(rng.between(0, page.size), :skipped) }
-  page
 }
 
 test "where the books read the same he changes nothing, and he still corrects what's around it" (

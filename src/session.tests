@@ -2,8 +2,8 @@
 import random
 import ./ending
 import ./families { Job }
+import ./fixtures { library_of_amens }
 import ./library { BookId }
-import ./passages
 import ./random_play { some_book, some_command, start }
 import ./shelfmarks { of_book, of_work }
 
@@ -142,7 +142,7 @@ test "an unknown scribe is reported after an unknown book or an empty shelf, and
 }
 
 test "a work whose letters spell a word can be copied" {
-  var by_letter = Session(Library(passages.parse("amen\n\n".repeat(535)), random.new(1)))
+  var by_letter = Session(library_of_amens(535))
   var by_name = copy by_letter
   (work, scribe) = each(("TO", ""), ("BY", " by Odo"))
   reply = by_letter.reply_to("copy {work}{scribe}")
@@ -175,7 +175,7 @@ test "a lost work is left off the list" {
 }
 
 test "a long list is wrapped at 80 columns" {
-  var sitting = Session(Library(passages.parse("amen\n\n".repeat(27)), random.new(1)))
+  var sitting = Session(library_of_amens(27))
   lines: List<Text> = [
     "Tended: A, B, C, D, E, F, G, H, I, J, K, L, M, N, O, P, Q, R, S, T, U, V, W, X,",
     "Y, Z, AA.",

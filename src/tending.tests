@@ -1,25 +1,13 @@
-import random
-import ./passages
+import ./fixtures { a1, a2, a3, assign, b1, b2, c1, d1, library_of, library_of_amens }
 import ./library { Outcome }
-
-const a1 = BookId { work: 0, number: 0 }
-const a2 = BookId { work: 0, number: 1 }
-const a3 = BookId { work: 0, number: 2 }
-const b1 = BookId { work: 1, number: 0 }
-const b2 = BookId { work: 1, number: 1 }
-const c1 = BookId { work: 2, number: 0 }
-const d1 = BookId { work: 3, number: 0 }
-
-fn assign(edit game: Library, tasks: [Task]) {
-  for task in tasks { _ = game.give(Order { task }) }
-}
 
 // It's 820. A has three books on the shelf, B has two, and the other works have one.
 fn stocked_library() -> Library {
-  var game = Library(passages.parse("amen\n\n".repeat(12)), random.new(1))
-  assign(edit game, [:copying(a1), :copying(b1)])
+  var game = library_of_amens(12)
+  _ = assign(edit game, :copying(a1))
+  _ = assign(edit game, :copying(b1))
   _ = game.pass_decade()
-  assign(edit game, [:copying(a2)])
+  _ = assign(edit game, :copying(a2))
   _ = game.pass_decade()
   game
 }
@@ -31,20 +19,22 @@ fn chores_done(edit game: Library, tended: [Int]) -> List<Outcome> {
 test "the newest book is checked against all the others on the shelf, newest first" {
   var game = stocked_library()
   expect check_for(catalog(game, 0)) == :comparing(a3, [a2, a1])
-  assign(edit game, [:copying(b1), :lending(a2, :iona)])
+  _ = assign(edit game, :copying(b1))
+  _ = assign(edit game, :lending(a2, :iona))
   expect check_for(catalog(game, 0)) == :comparing(a3, [a1])
   expect check_for(catalog(game, each(1, 2))) is none
 }
 
 test "an older book isn't checked in place of a newest one that's on loan" {
   var game = stocked_library()
-  assign(edit game, [:lending(a3, :toledo)])
+  _ = assign(edit game, :lending(a3, :toledo))
   expect chores_done(edit game, [0]).is_empty()
 }
 
 test "the last free scribe takes the first check on the list" {
   var game = stocked_library()
-  assign(edit game, [:copying(c1), :copying(d1)])
+  _ = assign(edit game, :copying(c1))
+  _ = assign(edit game, :copying(d1))
   expect chores_done(edit game, [2, 1, 0]) == [:corrected(b2, 0)]
 }
 
@@ -61,10 +51,10 @@ test "the oldest spare book of the first checked work goes to Fulda, if Fulda is
 test "a spare book is lent while the newest is in use, but not while it's away" {
   var game = stocked_library()
   expect loan_for(catalog(game, 0)) is none
-  assign(edit game, [:comparing(a3, [a1])])
+  _ = assign(edit game, :comparing(a3, [a1]))
   expect loan_for(catalog(game, 0)) == :lending(a2, :fulda)
   _ = game.pass_decade()
-  assign(edit game, [:lending(a3, :iona)])
+  _ = assign(edit game, :lending(a3, :iona))
   expect loan_for(catalog(game, 0)) is none
 }
 
@@ -73,7 +63,7 @@ test "a worn work doesn't need copying while its only book is on loan" {
   while game.condition(c1) is :fresh | :sound { _ = game.pass_decade() }
   expect alarm_for(game, 2) == :needs_copying
 
-  assign(edit game, [:lending(c1, :fulda)])
+  _ = assign(edit game, :lending(c1, :fulda))
   _ = game.pass_decade()
   expect alarm_for(game, 2) is none
 
@@ -84,13 +74,14 @@ test "a worn work doesn't need copying while its only book is on loan" {
   expect alarm_for(game, 2) is none
 }
 
-// Gives these orders in a library of one work, a decade apart, and lets the last decade pass too.
-// It takes the first seed with which each can be given, and no book is lost.
+// Gives these orders for work A, a decade apart, and lets the last decade pass too. The library has
+// eight works, so that there's parchment for several copies. It takes the first seed with which
+// each order can be given, and no book of A is lost.
 fn library_after(decades: [List<Task>], text: Str = "amen ".repeat(200)) -> Library {
   for seed in 0..1000 {
-    var game = Library(passages.parse("{text}\n\n".repeat(8)), random.new(seed))
+    var game = library_of("{text}\n\n".repeat(8), seed)
     for tasks in decades {
-      assign(edit game, tasks) catch _ { break }
+      _ = tasks.map(task => assign(edit game, task)) catch _ { break }
       _ = game.pass_decade()
     }
 
@@ -124,7 +115,7 @@ test "a mender who guesses nothing doesn't keep a book out of a check" {
 test "a book with only a mended one beside it stays unchecked, until the player compares them" {
   var game = library_after([[:copying(a1)], [:mending(a1)]])
   expect chores_done(edit game, [0]).is_empty() and not game.volumes[a2].is_checked
-  assign(edit game, [:comparing(a2, [a1])])
+  _ = assign(edit game, :comparing(a2, [a1]))
   expect game.volumes[a2].is_checked
 }
 

@@ -1,9 +1,8 @@
-import random
+import ./fixtures { library_of_amens }
 import ./library { Order }
-import ./passages
 
 test "each copy hangs from its parent" {
-  var game = Library(passages.parse("amen\n\n".repeat(8)), random.new(1))
+  var game = library_of_amens(8)
   for number in [0, 1, 0] {
     _ = game.give(Order { task: :copying(BookId { work: 0, number }), seat: 0 })
     _ = game.pass_decade()
