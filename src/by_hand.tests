@@ -1,6 +1,6 @@
-// A slow model of `tend`, `wait` and `copy A`: a player who reads only what the game prints, types
-// each chore himself, passes one decade at a time, and picks his own books to copy. He shares no
-// code with tending.stet or choosing.stet, and mustn't.
+// A slow model of `tend`, `wait` and `copy A`: a player who types each chore himself, passes one
+// decade at a time, and picks his own books to copy. He goes by what the game prints, except in
+// `guesses_made_in`. He shares no code with tending.stet or choosing.stet, and mustn't.
 import random
 import ./ending
 import ./library { Library }
@@ -186,8 +186,8 @@ test "a game with tend and wait is the game of a player who does it all by hand"
   expect ending.report(sitting.game, originals) == ending.report(player.sitting.game, originals)
 }
 
-// How many of a book's words the ending would put down to the mending of that very book. It's the
-// one thing that he looks up, rather than follow each guess through the comparisons.
+// How many of a book's words the ending would put down to the mending of that very book. Here he
+// looks inside the book, rather than follow each guess through the comparisons.
 fn guesses_made_in(game: Library, name: Str) -> Int {
   id = game.volumes.keys().first_where(id => of_book(id) == name) else panic("it's on the shelf")
   game.book(id).cells.count(cell => {

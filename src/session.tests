@@ -88,6 +88,34 @@ test "the opening fits a terminal of 80 columns" {
   expect start(1).0.opening(1).join("\n").lines().all(line => line.size <= 80)
 }
 
+test "the help lists every command" {
+  var sitting = start(1).0
+  help_text = """
+    Each scribe does one job in a decade. Add "by Odo" to choose who does it.
+      copy A1           Make a new book from parchment. It inherits A1's mistakes.
+      copy A            The same, from the best of A's books on the shelf.
+      compare A2 A1 A3  Correct A2 from one or more other books. They fill its gaps.
+                        Where they differ, most books win, and a tie goes to A1.
+      mend A1           Fill the holes in A1 by guesswork.
+      lend A1 Fulda     Send it out of reach of damp, mice and fire, at some risk.
+                        Fulda keeps it 20 years, and pays in parchment.
+                        Iona keeps it 40, and sends a copy, over a cruel sea.
+                        Toledo keeps it 100, in dry air where it ages slowly.
+    Then:
+      next, next 3      Let one decade pass, or several.
+      auto, auto 3      The same, with orders from a steward who never compares.
+      tend A C          Have spare scribes check these works and lend old books.
+                        Or: tend all, tend none.
+      wait              Let decades pass until a tended work needs you.
+      read A1, read A   Read a book, or all of a work's books side by side.
+      tree A            See which book was copied from which.
+      shelf, help, quit
+    Steady scribes copy best. Hasty ones skip words, but use a third less parchment.
+    Learned ones swap words, but miss nothing when they compare. Use wears a book.
+    """
+  expect sitting.reply_to("help") == [help_text]
+}
+
 // The words on the lines that begin with a book's name.
 fn words_beside(name: Str, lines: [Text]) -> List<Text> {
   lines.flat_map(line => (line.strip_prefix("{name} ") else "").words().map(word => "{word}"))
@@ -193,24 +221,4 @@ test "a spare scribe checks a tended work's new copy, once" {
   expect chore.starts_with("810   Alcuin ") and chore.ends_with(" in A2.")
   expect sitting.game.volumes.count((_, volume) => volume.is_checked) == 1
   expect not sitting.reply_to("next").join(" ").contains("correct")
-}
-
-test "the help has tend and wait below auto" {
-  var sitting = start(1).0
-  expect sitting.reply_to("help")[0].contains("""
-    who never compares.
-      tend A C          Have spare scribes check these works and lend old books.
-                        Or: tend all, tend none.
-      wait              Let decades pass until a tended work needs you.
-      read A1
-    """)
-}
-
-test "the help has copy A below copy A1" {
-  var sitting = start(1).0
-  expect sitting.reply_to("help")[0].contains("""
-    It inherits A1's mistakes.
-      copy A            The same, from the best of A's books on the shelf.
-      compare A2
-    """)
 }
