@@ -2,6 +2,7 @@
 import printf
 import ./houses { House }
 import ./library { BookId, Library, Task }
+import ./numbers { numbers_below }
 import ./shelfmarks
 
 pub type Decades = Int where it >= 1
@@ -91,7 +92,7 @@ fn parse_task(words: [Str], library: Library) -> Task {
 }
 
 fn parse_tend(names: [Str], library: Library) -> Command {
-  every_work = List.filled_by(library.families.size, work => work)
+  every_work = numbers_below(library.families.size)
   match names {
     [] => :show_tended
     ["all"] => :tend(every_work)

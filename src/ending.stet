@@ -3,6 +3,7 @@ import unicode
 import ./families { Act, Cell }
 import ./library { BookId, Library }
 import ./narration
+import ./numbers { numbers_below }
 import ./passages { Passage }
 import ./reading
 import ./shelfmarks { of_book, of_work }
@@ -17,7 +18,7 @@ fn is_true(cell: Cell, original_word: Str) -> Bool {
 }
 
 spec fn true_count(cells: [Cell], original: [Text]) -> Int {
-  range_list(0, min(cells.size, original.size))
+  numbers_below(min(cells.size, original.size))
     .count(place => is_true(cells[place], original[place]))
 }
 

@@ -172,8 +172,7 @@ fn with_skips_merged(shown: [Text]) -> List<Text> {
 
 // The entries have to go through the book's changes in order, with none left out or left over.
 fn check_account(account: Str, work: Int, cells: [Cell], original: Passage) {
-  places =
-    List.filled_by(cells.size, place => place).filter(place => cells[place] is not :authentic(_))
+  places = numbers_below(cells.size).filter(place => cells[place] is not :authentic(_))
   unwrapped = account.replace("\n  ", " ")
   var done = 0
   for entry in unwrapped.lines() {

@@ -5,6 +5,7 @@ part orders, order_rules, decades
 import random { Rng }
 import ./families { Act, Book, Family, Mishap }
 import ./houses { House }
+import ./numbers { numbers_below }
 import ./passages { Passage }
 import ./perils { Peril }
 import ./scribes { Hand, Scribe }
@@ -74,7 +75,7 @@ pub fn Library.new(originals: [Passage], take rng: Rng) -> Library uses nothing 
   }
 
   families = originals.map(passage => Family(passage))
-  volumes = Map.of(range_of(families.size), work => {
+  volumes = Map.of(numbers_below(families.size), work => {
     (BookId { work, number: 0 }, Volume { wear: rng.between(10, 45), place: :shelf })
   })
 
@@ -99,8 +100,6 @@ pub fn Library.new(originals: [Passage], take rng: Rng) -> Library uses nothing 
 }
 
 fn retirement(start: Int, edit rng: Rng) -> Int { start + 10 * rng.between(3, 6) }
-
-fn range_of(size: Size) -> List<Int> { List.filled_by(size, index => index) }
 
 pub fn leaves_to_copy(family: Family, hand: Hand) -> Size {
   family.word_count().ceil_div(hand.words_per_leaf)

@@ -151,7 +151,7 @@ test "a book that the order doesn't name has no vote" {
   seat = each(0..3)
 
   // If A3 voted, the mistake would always win. A scribe may overlook it, so he gets many tries.
-  expect range_of(30).any(seed => {
+  expect numbers_below(30).any(seed => {
     var library = library_with_shared_mistake(seed)
     _ = library.give(Order { task: :comparing(a2, [a1]), seat })
     library.book(a2).page() == [:word("friend")]

@@ -8,6 +8,7 @@
 //
 // Such a passage, in which each book has a place that the other skipped, is a tangle. It's still
 // one if a book has "holey" for a "holy", so a scribe who compares allows for misreadings.
+import ./numbers { numbers_below }
 import ./partings { Parting, next_parting }
 import ./scribes { Reading }
 import ./words
@@ -47,7 +48,7 @@ pub fn guidance_for(pages: [List<Reading>]) -> List<Guidance> {
     }
   }
 
-  all_books = List.filled_by(pages.size, book => book)
+  all_books = numbers_below(pages.size)
   var by_place = List.filled(pages[0].size, Guidance.vote(all_books))
   for tangle in tangles {
     whole = all_books.filter(book => not may_lack[book][tangle.start..tangle.end].has(true))
@@ -153,7 +154,7 @@ pub fn line_up(pages: [List<Reading>]) -> List<List<Reading>> {
 // The two have equally many marks. It does nothing if one has a hole for the other's word.
 fn move_below(model: [Reading], edit passage: [Reading]) {
   marks = marks_in(passage)
-  places = List.filled_by(model.size, place => place).filter(place => model[place].shows())
+  places = numbers_below(model.size).filter(place => model[place].shows())
   for at, mark in marks {
     if not is_same_mark(mark, model[places[at]]) { return }
   }
