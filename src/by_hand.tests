@@ -9,15 +9,15 @@ import ./session { Session }
 import ./shelfmarks { of_book }
 
 // A book as the shelf shows it, such as "A1 worn, 2 holes (Fulda, 840)".
-data Entry { name: Text, words: List<Text> }
+data ShelfItem { name: Text, words: List<Text> }
 
-fn Entry.is_lent(self) -> Bool {
+fn ShelfItem.is_lent(self) -> Bool {
   ["(Fulda", "(Iona", "(Toledo"].any(house => @words.has(house))
 }
 
-fn Entry.is_on_shelf(self) -> Bool { not @is_lent() and not @words.has("use)") }
+fn ShelfItem.is_on_shelf(self) -> Bool { not @is_lent() and not @words.has("use)") }
 
-data Row { cost: Int = 0, books: List<Entry> = [] }
+data Row { cost: Int = 0, books: List<ShelfItem> = [] }
 data Shelf { parchment: Int, rows: Map<Text, Row> }
 
 fn read_shelf(lines: [Text]) -> Shelf {
@@ -32,7 +32,7 @@ fn read_shelf(lines: [Text]) -> Shelf {
       if word is "leaf" | "leaves" and words[at - 1].to_int() is some(cost) {
         row.cost = cost
       } else if word.strip_prefix(work) is some(number) and number.to_int() is not none {
-        row.books.push(Entry { name: word, words: [] })
+        row.books.push(ShelfItem { name: word, words: [] })
       } else if not row.books.is_empty() {
         row.books[row.books.size - 1].words.push(word)
       }

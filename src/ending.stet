@@ -152,9 +152,9 @@ fn trace_changes(work: Int, cells: [Cell], original: [Text]) -> List<Text> {
 }
 
 // Neighbors that have the same cause share an entry.
-data Entry { start: Int, end: Int, cause: Text }
+data AccountEntry { start: Int, end: Int, cause: Text }
 
-fn entries_for(work: Int, cells: [Cell], original: [Text]) -> List<Entry> {
+fn entries_for(work: Int, cells: [Cell], original: [Text]) -> List<AccountEntry> {
   require cells.size == original.size
 
   // Each changed word, skip and hole is in exactly one entry, which gives its own cause.
@@ -170,7 +170,7 @@ fn entries_for(work: Int, cells: [Cell], original: [Text]) -> List<Entry> {
   }
 
   causes = List.filled_by(cells.size, place => cause_of(work, cells[place], original[place]))
-  var entries = List<Entry>(), start = 0
+  var entries = List<AccountEntry>(), start = 0
   for place, cause in causes {
     invariant 0 <= start <= place and (start == place or place < causes.size)
     invariant every open in start..place { causes[open] == causes[place] }
@@ -181,7 +181,10 @@ fn entries_for(work: Int, cells: [Cell], original: [Text]) -> List<Entry> {
     invariant every at in 1..entries.size { entries[at - 1].end <= entries[at].start }
 
     if place + 1 < causes.size and causes[place + 1] == cause { continue }
-    if cause is some(text) { entries.push(Entry { start, end: place + 1, cause: text }) }
+    if cause is some(text) {
+      entries.push(AccountEntry { start, end: place + 1, cause: text })
+    }
+
     start = place + 1
   }
 

@@ -4,7 +4,7 @@ import ./families { Origin }
 import ./library { BookId, Condition, Library, Order, Place, Receipt, Task, Volume }
 
 // What the shelf, the receipts and the news have told the player about a book.
-data Entry {
+data KnownBook {
   id: BookId,
   place: Place,
   condition: Condition,
@@ -14,7 +14,7 @@ data Entry {
 }
 
 // Every book that a work has had, oldest first.
-fn catalog(game: Library, work: Int) -> List<Entry> {
+fn catalog(game: Library, work: Int) -> List<KnownBook> {
   claim result.size == game.families[work].books.size
   claim every number, book in result {
     book.id == BookId { work, number }
@@ -28,7 +28,7 @@ fn catalog(game: Library, work: Int) -> List<Entry> {
 
   game.all_books(work).map(id => {
     volume = game.volumes[id]
-    Entry {
+    KnownBook {
       id,
       place: volume.place,
       condition: game.condition(id),
@@ -39,9 +39,11 @@ fn catalog(game: Library, work: Int) -> List<Entry> {
   })
 }
 
-fn surviving(books: [Entry]) -> List<Entry> { books.filter(book => book.place is not :lost(_, _)) }
+fn surviving(books: [KnownBook]) -> List<KnownBook> {
+  books.filter(book => book.place is not :lost(_, _))
+}
 
-fn older_on_shelf(books: [Entry], than: Entry) -> List<Entry> {
+fn older_on_shelf(books: [KnownBook], than: KnownBook) -> List<KnownBook> {
   books.filter(book => book.id.number < than.id.number and book.place == :shelf)
 }
 
@@ -102,7 +104,7 @@ spec fn has_book_at_home(game: Library, work: Int) -> Bool {
   any id, volume in game.volumes { id.work == work and volume.place is :shelf | :desk }
 }
 
-fn check_for(books: [Entry]) -> Task? {
+fn check_for(books: [KnownBook]) -> Task? {
   claim if result is some(task) {
     task is :comparing(_, _) and every id: BookId {
       if task.names(id) {
@@ -120,7 +122,7 @@ fn check_for(books: [Entry]) -> Task? {
 
 // A mender's guesses would overwrite good words in any book but a copy that was made from them. A
 // copy from the year of the mending is Iona's, which came home before the mender began.
-fn may_correct(witness: Entry, book: Entry) -> Bool {
+fn may_correct(witness: KnownBook, book: KnownBook) -> Bool {
   mended = witness.last_mended else return true
   book.origin is :copied(parent, _, year) and parent == witness.id.number and year > mended
 }
@@ -139,7 +141,7 @@ fn first_loan(game: Library, tended: [Int]) -> Task? {
   none
 }
 
-fn loan_for(books: [Entry]) -> Task? {
+fn loan_for(books: [KnownBook]) -> Task? {
   claim if result is some(task) {
     task is :lending(id, :fulda)
       and any book in books { book.id == id }
@@ -161,7 +163,7 @@ pub fn alarm_for(game: Library, work: Int) -> Alarm? {
   alarm_in(catalog(game, work), game.year, can_afford_copy)
 }
 
-fn alarm_in(books: [Entry], this_year: Int, can_afford_copy: Bool) -> Alarm? {
+fn alarm_in(books: [KnownBook], this_year: Int, can_afford_copy: Bool) -> Alarm? {
   survivors = surviving(books)
   has_lost_a_book = books.any(book => book.place is :lost(_, year) and year == this_year)
   if has_lost_a_book and survivors.is_empty() { return :lost }
