@@ -97,8 +97,8 @@ spec fn Library.is_gift_from_iona(self, before: Library, made: BookId, lent: Boo
     and @is_fresh_copy(made, lent, "a monk of Iona")
 }
 
-// The claim that other books are untouched needs the longer search of `stet prove --thorough`. A
-// plain `stet prove` may leave it unproved, even though it's true.
+// The claim that other books are untouched needs the prover's longer search. After a change here,
+// run `stet prove --thorough`, and commit any proof that it saves in proofs/found.
 fn Library.age_at_home(edit self, id: BookId, is_fire: Bool, edit events: List<Event>) {
   proved require @volumes.has(id)
   claim @year == old @year and @parchment >= old @parchment
